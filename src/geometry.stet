@@ -1,0 +1,42 @@
+// Rectangles, in the game's own units of length. x runs the way that a fighter faces, and y runs up
+// from the floor.
+
+// Includes its left and bottom edges but not the other two, so two that only touch don't overlap.
+pub data Rect { left: Int, bottom: Int, right: Int, top: Int } where left < right and bottom < top
+
+// Whether the unit square at (x, y) is inside the rectangle.
+pub spec fn covers(rect: Rect, x: Int, y: Int) -> Bool {
+  rect.left <= x < rect.right and rect.bottom <= y < rect.top
+}
+
+// Whether the areas of two fighters who face each other share the unit square at the first one's
+// (x, y).
+pub spec fn share(own: Rect, other: Rect, distance: Int, x: Int, y: Int) -> Bool {
+  covers(own, x, y) and covers(other, distance - 1 - x, y)
+}
+
+pub fn Rect.advanced(self, length: Int) -> Rect {
+  Rect { ..self, left: @left + length, right: @right + length }
+}
+
+// Returns the rectangle as it's seen by an opponent who faces its owner from `distance` away.
+pub fn Rect.mirrored(self, distance: Int) -> Rect {
+  Rect { ..self, left: distance - @right, right: distance - @left }
+}
+
+pub fn Rect.intersection(self, other: Rect) -> Rect? {
+  left = max(@left, other.left)
+  bottom = max(@bottom, other.bottom)
+  right = min(@right, other.right)
+  top = min(@top, other.top)
+  if left < right and bottom < top { Rect { left, bottom, right, top } } else { none }
+}
+
+// Returns where this area overlaps one of an opponent who faces its owner from `distance` away.
+pub fn Rect.contact(self, other: Rect, distance: Int) -> Rect? {
+  claim every x: Int, y: Int {
+    share(self, other, distance, x, y) == (result is some(shared) and covers(shared, x, y))
+  }
+
+  @intersection(other.mirrored(distance))
+}
