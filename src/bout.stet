@@ -1,0 +1,141 @@
+// Who lands first. Frames are counted from the start of the left sequence, and the right one starts
+// on the frame `offset`.
+import ./geometry { Rect, share }
+import ./sequence { Pose, Sequence, pose_of }
+
+// The fighters start `distance` apart, facing each other.
+pub data Bout { left: Frozen<Sequence>, right: Frozen<Sequence>, distance: Int }
+
+// Each case but a miss has the frame of the first hit.
+pub type Outcome = miss | trade(Int) | left_first(Int) | right_first(Int)
+
+pub fn Outcome.frame(self) -> Int? {
+  match self {
+    :miss => none
+    :trade(frame) | :left_first(frame) | :right_first(frame) => frame
+  }
+}
+
+pub fn Bout.swapped(self) -> Bout { Bout { left: @right, right: @left, distance: @distance } }
+
+// A hit is a striking area that shares some unit square with a vulnerable one.
+pub spec fn hits(attack: Pose, target: Pose, distance: Int) -> Bool {
+  any strike in attack.strikes, area in target.vulnerable {
+    any x: Int, y: Int { share(strike, area, distance, x, y) }
+  }
+}
+
+pub spec fn left_lands(bout: Bout, offset: Int, frame: Int) -> Bool {
+  hits(pose_of(bout.left, frame), pose_of(bout.right, frame - offset), bout.distance)
+}
+
+pub spec fn right_lands(bout: Bout, offset: Int, frame: Int) -> Bool {
+  hits(pose_of(bout.right, frame - offset), pose_of(bout.left, frame), bout.distance)
+}
+
+pub spec fn nobody_lands_before(bout: Bout, offset: Int, frame: Int) -> Bool {
+  every earlier: Int {
+    if earlier < frame {
+      not left_lands(bout, offset, earlier) and not right_lands(bout, offset, earlier)
+    }
+  }
+}
+
+pub spec fn is_outcome(bout: Bout, offset: Int, outcome: Outcome) -> Bool {
+  match outcome {
+    :miss => every frame: Int {
+      not left_lands(bout, offset, frame) and not right_lands(bout, offset, frame)
+    }
+    :trade(frame) => nobody_lands_before(bout, offset, frame)
+      and left_lands(bout, offset, frame)
+      and right_lands(bout, offset, frame)
+    :left_first(frame) => nobody_lands_before(bout, offset, frame)
+      and left_lands(bout, offset, frame)
+      and not right_lands(bout, offset, frame)
+    :right_first(frame) => nobody_lands_before(bout, offset, frame)
+      and right_lands(bout, offset, frame)
+      and not left_lands(bout, offset, frame)
+  }
+}
+
+pub fn is_hit(attack: Pose, target: Pose, distance: Int) -> Bool {
+  claim result == hits(attack, target, distance)
+
+  for strike in attack.strikes {
+    for area in target.vulnerable {
+      if strike.contact(area, distance) is some(shared) {
+        prove share(strike, area, distance, shared.left, shared.bottom)
+        return true
+      }
+    }
+  }
+
+  false
+}
+
+spec fn lands(attacker: Sequence, defender: Sequence, distance: Int, lag: Int, frame: Int) -> Bool {
+  hits(pose_of(attacker, frame), pose_of(defender, frame - lag), distance)
+}
+
+// Returns the first of the attacker's own frames that lands on a defender who starts `lag` frames
+// later. It looks only where a pose changes, so a long hold costs no more than a short one.
+fn first_hit(attacker: Sequence, defender: Sequence, distance: Int, lag: Int) -> Int? {
+  claim if result is some(first) { lands(attacker, defender, distance, lag, first) }
+  claim every frame: Int {
+    if lands(attacker, defender, distance, lag, frame) { result is some(first) and first <= frame }
+  }
+
+  for at, phase in attacker.phases {
+    invariant every earlier: Int {
+      if at == 0 and earlier < 0 or at > 0 and earlier < attacker.phases[at - 1].end {
+        not lands(attacker, defender, distance, lag, earlier)
+      }
+    }
+
+    if phase.pose.strikes.is_empty() { continue }
+    var frame = phase.start
+    while frame < phase.end {
+      invariant frame >= phase.start
+      invariant every earlier: Int {
+        if earlier < min(frame, phase.end) { not lands(attacker, defender, distance, lag, earlier) }
+      }
+
+      if is_hit(phase.pose, defender.pose_on(frame - lag), distance) { return frame }
+      frame = if defender.next_change(frame - lag) is some(change) {
+        change + lag
+      } else {
+        phase.end
+      }
+    }
+  }
+
+  none
+}
+
+pub fn Bout.outcome(self, offset: Int) -> Outcome {
+  claim is_outcome(self, offset, result)
+
+  left_hit = first_hit(@left, @right, @distance, offset)
+  right_hit = first_hit(@right, @left, @distance, -offset).map(frame => frame + offset)
+  match (left_hit, right_hit) {
+    (none, none) => :miss
+    (some(left), none) => :left_first(left)
+    (none, some(right)) => :right_first(right)
+    (some(left), some(right)) if left < right => :left_first(left)
+    (some(left), some(right)) if right < left => :right_first(right)
+    (some(both), some(_)) => :trade(both)
+  }
+}
+
+// After a swap, frames are counted from the other fighter's start.
+pub proof fn swapping_mirrors_the_outcome(bout: Bout, offset: Int) {
+  require offset > Int.min_value()
+
+  claim match (bout.outcome(offset), bout.swapped().outcome(-offset)) {
+    (:miss, :miss) => true
+    (:trade(frame), :trade(mirrored)) => mirrored == frame - offset
+    (:left_first(frame), :right_first(mirrored)) => mirrored == frame - offset
+    (:right_first(frame), :left_first(mirrored)) => mirrored == frame - offset
+    else => false
+  }
+}
