@@ -1,0 +1,154 @@
+// The outcome of every offset, and the openings among them.
+import ./bout { Bout, left_lands, nobody_lands_before, right_lands }
+
+// A first hit interrupts if the other fighter is in their sequence, and otherwise it finds them in
+// their stance. An opening is where the right fighter interrupts. Where several offsets have to be
+// shown as one, the highest `priority` wins.
+pub table Verdict   | priority: Int {
+  opening           | 5
+  trade             | 4
+  left_interrupts   | 3
+  right_hits_stance | 2
+  left_hits_stance  | 1
+  miss              | 0
+}
+
+// The offsets from `first` to `last`, including both.
+pub data Stretch { first: Int, last: Int }
+
+// The reply lands while the left sequence is playing, and hasn't been hit up to and on that frame.
+pub spec fn is_opening(bout: Bout, offset: Int) -> Bool {
+  any frame in 0..bout.left.length { right_is_first(bout, offset, frame) }
+}
+
+spec fn left_is_first(bout: Bout, offset: Int, frame: Int) -> Bool {
+  nobody_lands_before(bout, offset, frame)
+    and left_lands(bout, offset, frame)
+    and not right_lands(bout, offset, frame)
+}
+
+spec fn right_is_first(bout: Bout, offset: Int, frame: Int) -> Bool {
+  nobody_lands_before(bout, offset, frame)
+    and right_lands(bout, offset, frame)
+    and not left_lands(bout, offset, frame)
+}
+
+spec fn is_verdict(bout: Bout, offset: Int, verdict: Verdict) -> Bool {
+  match verdict {
+    :opening => is_opening(bout, offset)
+    :trade => any frame: Int {
+      nobody_lands_before(bout, offset, frame)
+        and left_lands(bout, offset, frame)
+        and right_lands(bout, offset, frame)
+    }
+    :left_interrupts => any frame: Int {
+      left_is_first(bout, offset, frame) and 0 <= frame - offset < bout.right.length
+    }
+    :right_hits_stance => any frame: Int {
+      right_is_first(bout, offset, frame) and not 0 <= frame < bout.left.length
+    }
+    :left_hits_stance => any frame: Int {
+      left_is_first(bout, offset, frame) and not 0 <= frame - offset < bout.right.length
+    }
+    :miss => every frame: Int {
+      not left_lands(bout, offset, frame) and not right_lands(bout, offset, frame)
+    }
+  }
+}
+
+fn judge(bout: Bout, offset: Int) -> Verdict {
+  claim is_verdict(bout, offset, result)
+  claim (result is :opening) == is_opening(bout, offset)
+
+  match bout.outcome(offset) {
+    :miss => :miss
+    :trade(_) => :trade
+    :left_first(frame) if bout.right.is_playing(frame - offset) => :left_interrupts
+    :left_first(_) => :left_hits_stance
+    :right_first(frame) if bout.left.is_playing(frame) => :opening
+    :right_first(_) => :right_hits_stance
+  }
+}
+
+// It runs from the offset at which the reply ends as the left sequence starts, to the one at which
+// the reply starts as the left sequence ends. Further out, only the wait between them grows.
+pub type Band { pub readonly bout: Bout, verdicts: List<Verdict> }
+  claim @verdicts.size == @bout.right.length + 1 + @bout.left.length
+  claim every i, verdict in @verdicts { is_verdict(@bout, i - @bout.right.length, verdict) }
+  claim every i, verdict in @verdicts {
+    (verdict is :opening) == is_opening(@bout, i - @bout.right.length)
+  }
+
+pub fn Band.new(bout: Bout) -> Band {
+  claim identical(result.bout, bout)
+
+  count = bout.right.length + 1 + bout.left.length
+  Band { bout, verdicts: List.filled_by(count, i => judge(bout, i - bout.right.length)) }
+}
+
+pub fn Band.first(self) -> Int { -@bout.right.length }
+
+pub fn Band.last(self) -> Int { @bout.left.length }
+
+pub fn Band.verdict(self, offset: Int) -> Verdict {
+  require @first() <= offset <= @last()
+  claim is_verdict(@bout, offset, result)
+
+  @verdicts[offset - @first()]
+}
+
+// Returns the one verdict to show for these offsets, or none if they're all outside the band.
+pub fn Band.summary(self, first: Int, last: Int) -> Verdict? {
+  claim (result == :opening) == any offset in first..=last { is_opening(@bout, offset) }
+  claim if result is some(shown) {
+    any offset in first..=last { is_verdict(@bout, offset, shown) }
+  }
+
+  var shown: Verdict? = none
+  for offset in max(first, @first())..min(last, @last()) + 1 {
+    verdict = @verdict(offset)
+    if not (shown is some(best) and best.priority >= verdict.priority) { shown = verdict }
+  }
+
+  shown
+}
+
+pub fn Band.openings(self) -> List<Stretch> {
+  claim every offset: Int {
+    result.any(stretch => stretch.first <= offset <= stretch.last) == is_opening(@bout, offset)
+  }
+
+  claim every stretch in result { stretch.first <= stretch.last }
+
+  @stretches(:opening)
+}
+
+spec fn holds(band: Band, offset: Int, verdict: Verdict) -> Bool {
+  band.first() <= offset <= band.last() and band.verdicts[offset - band.first()] == verdict
+}
+
+// Returns the runs of offsets that have this verdict, in order.
+pub fn Band.stretches(self, verdict: Verdict) -> List<Stretch> {
+  claim every stretch in result { stretch.first <= stretch.last }
+  claim every offset: Int {
+    result.any(stretch => stretch.first <= offset <= stretch.last) == holds(self, offset, verdict)
+  }
+
+  var found = List<Stretch>()
+  for offset in @first()..@last() + 1 {
+    invariant every stretch in found { stretch.first <= stretch.last < offset }
+    invariant every done: Int {
+      found.any(stretch => stretch.first <= done <= stretch.last)
+        == (done < offset and holds(self, done, verdict))
+    }
+
+    if @verdict(offset) != verdict { continue }
+    if not found.is_empty() and found[found.size - 1].last == offset - 1 {
+      found[found.size - 1].last = offset
+    } else {
+      found.push(Stretch { first: offset, last: offset })
+    }
+  }
+
+  found
+}
