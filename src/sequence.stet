@@ -8,7 +8,8 @@ pub data Pose { position: Int = 0, vulnerable: List<Rect> = [], strikes: List<Re
 // How a fighter waits before a sequence and after it. It can't strike.
 pub data Stance { name: Text, vulnerable: List<Rect> = [] }
 
-pub type FrameCount = Int where 1 <= it <= 65_535
+pub const max_hold = 65_535
+pub type FrameCount = Int where 1 <= it <= max_hold
 
 // The fighter takes a step, and then holds a pose, which is measured from where the step ends.
 pub data Hold { frames: FrameCount, step: Int = 0, pose: Pose = Pose {} }

@@ -1,0 +1,107 @@
+import ./sequence { Pose }
+
+const valid = """
+  stance ready
+    vulnerable -10 0 20 100
+  move jab  # the quickest
+    frames 3
+    frames 2 step -5
+      vulnerable 0 0 10 90
+      strike 10 70 30 10
+  sequence flurry from ready
+    play jab jab
+    play jab
+  """
+
+// Returns what's wrong with the valid file, of ten lines, once these are added to it.
+fn mistake_after(lines: Str) -> Text {
+  _ = parse("{valid}\n{lines}") catch mistake { return "{mistake.line}: {mistake.message}" }
+  "nothing"
+}
+
+test "a file gives each frame its rectangles" {
+  library = parse(valid)
+  flurry = library.sequences[0]
+  expect library.sequences.size == 1 and flurry.name == "flurry" and flurry.length == 15
+  expect library.distance == 100
+  expect flurry.pose_on(-1).vulnerable == [Rect { left: -10, bottom: 0, right: 10, top: 100 }]
+  expect flurry.pose_on(2) == Pose {}
+  expect flurry.pose_on(3) == Pose {
+    position: -5,
+    vulnerable: [Rect { left: -5, bottom: 0, right: 5, top: 90 }],
+    strikes: [Rect { left: 5, bottom: 70, right: 35, top: 80 }],
+  }
+}
+
+test "the sample's sequences stay in the file's order" {
+  library = parse(sample)
+  expect library.sequences.map(each => each.length) == [40, 12, 45, 20, 24, 12]
+  expect library.distance == 150
+}
+
+test "a file from a Windows editor reads the same" {
+  windows = "\u{feff}" + valid.replace("\n", "\r\n").replace("  ", "\t")
+  expect parse(windows).sequences[0].phases == parse(valid).sequences[0].phases
+}
+
+test "a line of the wrong form is refused" {
+  expect mistake_after("hurt 0 0 1 1") == "11: a line can't begin with 'hurt'"
+  expect mistake_after("move m\nframes 1\nstrike 0 0 1") == "13: expected strike X Y WIDTH HEIGHT"
+  expect mistake_after("sequence s") == "11: expected sequence NAME from STANCE"
+  expect mistake_after("play") == "11: expected play MOVE..."
+}
+
+test "a count of frames is whole and in range" {
+  count = each("0", "-1", "1.5", "65536", "99999999999999999999")
+  expect mistake_after("move m\nframes {count}")
+    == "12: expected a whole number from 1 to 65535, not '{count}'"
+  expect mistake_after("move m\nframes 65535") == "nothing"
+}
+
+test "a length is whole and in range, and a rectangle has some area" {
+  expect mistake_after("stance s\nvulnerable 0 0 0 1")
+    == "12: expected a whole number from 1 to 2147483647, not '0'"
+  expect mistake_after("stance s\nvulnerable 0 0 1 -1")
+    == "12: expected a whole number from 1 to 2147483647, not '-1'"
+  expect mistake_after("move m\nframes 1 step 2147483648")
+    == "12: expected a whole number from -2147483648 to 2147483647, not '2147483648'"
+  expect mistake_after("distance -1")
+    == "11: expected a whole number from 0 to 2147483647, not '-1'"
+}
+
+test "a line that's out of place is refused" {
+  expect mistake_after("frames 1") == "11: frames belong in a move"
+  expect mistake_after("stance s\nstrike 0 0 1 1") == "12: a strike belongs below a move's frames"
+  expect mistake_after("move m\nstrike 0 0 1 1") == "12: a strike belongs below a move's frames"
+  expect mistake_after("move m\nvulnerable 0 0 1 1")
+    == "12: a vulnerable area belongs in a stance, or below a move's frames"
+  expect mistake_after("move m\nframes 1\nplay jab") == "13: moves are played in a sequence"
+}
+
+test "a name is defined once, above its uses" {
+  expect mistake_after("play kick") == "11: there's no move called 'kick' above"
+  expect mistake_after("sequence s from low") == "11: there's no stance called 'low' above"
+  expect mistake_after("stance ready") == "11: there's already a stance called 'ready'"
+  expect mistake_after("move jab") == "11: there's already a move called 'jab'"
+  expect mistake_after("sequence flurry from ready")
+    == "11: there's already a sequence called 'flurry'"
+  expect mistake_after("distance 1\ndistance 2") == "12: the distance is already set"
+}
+
+test "an empty move, sequence or file is refused" {
+  expect mistake_after("move m\n\nstance s") == "11: this move has no frames"
+  expect mistake_after("sequence s from ready\n# later") == "11: this sequence plays no moves"
+  expect parse("") fails Mistake { line: 1, message: "the file ends without a sequence" }
+}
+
+const vocabulary = "\n \n \n distance stance move frames step vulnerable strike sequence from play"
+  + " jab ready 0 1 65535 -2147483648 2147483647 # é"
+
+test "any words are read, or refused with one of their lines" (choices: List<u8>) {
+  words = vocabulary.split(' ').list()
+  text = "{valid}\n" + choices.map(choice => words[choice % words.size]).join(" ")
+  _ = parse(text) catch mistake {
+    expect 11 <= mistake.line <= text.lines().size
+    return
+  }
+}
