@@ -1,16 +1,32 @@
-// sparring
+// sparring [FILE]
 //
-// Shows a screen on the terminal until the user quits.
+// Charts two move sequences against each other, frame by frame, until the user quits.
 import cli
 import io
 import screen_io { ScreenIo }
+import system
 import terminal
 import extra/term_ui as ui
 import ./app { App }
+import ./bout { Bout }
+import ./moves_file { Library, Mistake }
+import ./sequence { Sequence }
 import ./view
 
-// Counts key presses.
-data Options is cli.Cli {}
+// Shows who lands first at every relative timing of two move sequences, and where an opening
+// remains. With no FILE of moves, it shows a sample.
+data Options {
+  file: cli.File?,
+  left: Text?,     // the sequence to test (the file's first by default)
+  right: Text?,    // the reply (the file's second by default)
+  distance: u32?,  // how far apart the fighters start
+}
+
+Options is cli.Cli {
+  file as "FILE", left as "--left NAME", right as "--right NAME"
+}
+
+type UnknownSequence { name: Text, known: List<Text> }
 
 // How long the program has to finish after a signal such as SIGTERM.
 const time_to_stop = 5s
@@ -28,14 +44,46 @@ fn run_on_screen(edit app: App) -> ui.Ending {
   ending
 }
 
+fn load(file: cli.File?) -> Library {
+  named = file else return moves_file.parse(moves_file.sample)
+  moves_file.parse(io.read_text(named.path()))
+}
+
+fn find_sequence(library: Library, name: Str) -> Frozen<Sequence> {
+  library.sequences.first_where(each => each.name == name)
+    else fail UnknownSequence { name, known: library.sequences.map(each => each.name) }
+}
+
+// If the file has only one sequence, it faces itself.
+fn first_bout(library: Library, options: Options) -> Bout {
+  first = library.sequences[0]
+  second = library.sequences.get(1) else first
+  Bout {
+    left: if options.left is some(name) { find_sequence(library, name) } else { first },
+    right: if options.right is some(name) { find_sequence(library, name) } else { second },
+    distance: if options.distance is some(distance) { distance } else { library.distance },
+  }
+}
+
 fn main() -> u8 {
-  _ = cli.read<Options>("sparring") catch e { return cli.report(e) }
-  var app = App.new()
+  options = cli.read<Options>("sparring") catch e { return cli.report(e) }
+  library = load(options.file) catch e {
+    return match e {
+      io.Error(reason) => io.report(1, "sparring: {reason}")
+      Mistake(m) => io.report(1, "sparring: line {m.line}: {system.unquoted_line(m.message)}")
+    }
+  }
+
+  bout = first_bout(library, options) catch e {
+    known = system.unquoted_line(e.known.join(", "))
+    return io.report(2, "sparring: there's no sequence called {e.name}. The choices are {known}")
+  }
+
+  var app = App.new(bout)
   ending = run_on_screen(edit app) catch e {
     return io.report(1, "sparring: can't use the terminal: {e}")
   }
 
-  // Save the user's work however it ended, but act on what they chose only after a quit.
   match ending {
     :quit => 0
     :interrupted => 130  // as a shell reports Ctrl-C

@@ -1,0 +1,59 @@
+// The findings, in words.
+import ./app { App }
+import ./band { Band, Stretch }
+import ./sequence { Sequence }
+
+pub fn signed(offset: Int) -> Text {
+  if offset > 0 { "+{offset}" } else { "{offset}" }
+}
+
+pub fn outcome(app: App) -> Text {
+  bout = app.bout()
+  finding: Text = match app.outcome() {
+    :miss => "nobody lands."
+    :trade(frame) => "a trade. Both land on frame {frame}."
+    :left_first(frame) => "left {first_hit(frame, bout.right, frame - app.offset)}"
+    :right_first(frame) if app.verdict() is :opening =>
+      "an opening. Right {first_hit(frame, bout.left, frame)}"
+    :right_first(frame) => "right {first_hit(frame, bout.left, frame)}"
+  }
+
+  "Offset {signed(app.offset)}: {finding}"
+}
+
+fn first_hit(frame: Int, target: Sequence, target_frame: Int) -> Text {
+  timing = match target.move_on(target_frame) {
+    some(move) => "during {move.name}"
+    none if target_frame < 0 => "before {target.name} starts"
+    none => "after {target.name} ends"
+  }
+
+  "lands first on frame {frame}, {timing}."
+}
+
+// The counts come first, since a narrow screen cuts the lists short.
+pub fn openings(band: Band) -> Text {
+  found = band.openings()
+  trades = band.stretches(:trade)
+  var text = "{counts(band)} at this distance."
+  if not found.is_empty() { text.add(" Open: {list(found)}.") }
+  if not trades.is_empty() { text.add(" Trade: {list(trades)}.") }
+  text
+}
+
+pub fn counts(band: Band) -> Text {
+  opening_count = band.openings().size
+  trade_count = band.stretches(:trade).size
+  text: Text = if opening_count == 0 { "No opening" } else { opening_count.with_noun("opening") }
+  if trade_count == 0 { text } else { "{text}, {trade_count.with_noun("trade")}" }
+}
+
+fn list(stretches: [Stretch]) -> Text {
+  stretches
+    .map(s => if s.first == s.last {
+      signed(s.first)
+    } else {
+      "{signed(s.first)} to {signed(s.last)}"
+    })
+    .join(", ")
+}
