@@ -1,9 +1,15 @@
 // What the designer has chosen, and what they can do to it. There are no ports or widgets here.
+import ./axis { Axis, Extent, Zoom }
 import ./band { Band, Verdict, is_opening }
 import ./bout { Bout, Outcome }
 
 // The band holds its own bout, so it can't be shown beside other fighters or another distance.
-pub type App { pub readonly band: Frozen<Band>, pub readonly offset: Int = 0 }
+pub type App {
+  pub readonly band: Frozen<Band>,
+  pub readonly offset: Int = 0,
+  // With none, the zoom is the closest that shows the whole chart.
+  zoom: Zoom? = none,
+}
   claim @band.first() <= @offset <= @band.last()
 
 // Starts at the first opening, if there is one.
@@ -61,3 +67,25 @@ fn App.set_bout(edit self, bout: Bout, offset: Int) {
   @band = Frozen.of(Band.new(bout))
   @offset = offset.clamp(@band.first(), @band.last())
 }
+
+// There's room for the right sequence at either end of the band.
+fn App.extent(self, columns: Int) -> Extent {
+  Extent { first: @band.first(), last: @band.last() + @bout().right.length, columns }
+}
+
+pub fn App.axis(self, columns: Int) -> Axis {
+  extent = @extent(columns)
+  Axis.new(extent, @zoom else extent.fitting_zoom(), @offset)
+}
+
+pub fn App.zoom_in(edit self, columns: Int) { @zoom = @axis(columns).zoom.closer() }
+
+// Stops once the whole chart shows.
+pub fn App.zoom_out(edit self, columns: Int) {
+  farther = @axis(columns).zoom.farther()
+  fitting = @extent(columns).fitting_zoom()
+  is_whole = farther.frames >= fitting.frames and farther.columns <= fitting.columns
+  @zoom = if is_whole { none } else { farther }
+}
+
+pub fn App.zoom_to_fit(edit self) { @zoom = none }

@@ -17,3 +17,25 @@ pub table verdict_color(verdict: Verdict) -> Color {
   :right_hits_stance => Side.right.color
   :miss              => :usual
 }
+
+// How an offset looks in the band. A capital letter is a hit that interrupts.
+pub table verdict_mark(verdict: Verdict) -> Str {
+  :opening           => "R"
+  :trade             => "T"
+  :left_interrupts   => "L"
+  :left_hits_stance  => "l"
+  :right_hits_stance => "r"
+  :miss              => "-"
+}
+
+pub table verdict_style(verdict: Verdict) -> Style {
+  :opening           => Style { color: :white, background: :red, bold: true }
+  :trade             => Style { color: :black, background: :yellow }
+  :left_interrupts   => Style { color: :black, background: :cyan }
+  :left_hits_stance  => Style { color: :white, background: :numbered(23) }
+  :right_hits_stance => Style { color: :white, background: :numbered(53) }
+  :miss              => Style { color: :white, background: :numbered(238) }
+}
+
+pub const strike_mark = "█"
+pub const vulnerable_mark = "░"

@@ -6,19 +6,28 @@ import ./bout { Bout }
 import ./palette { Side, muted, verdict_color }
 import ./report
 import ./sequence { Sequence }
+import ./timeline
 
 // How far the keys that move faster go.
 const long_step = 10
 
-const key_hints = "a d slide  ↑↓ distance  n opening  s swap  q quit"
+const key_hints = "a d slide  ↑↓ distance  + - zoom  n opening  s swap  q quit"
 
 pub fn show(edit app: App) {
+  ui.with_size((columns, _) => {
+    chart(app)
+    handle_keys(edit app, columns)
+  })
+}
+
+fn chart(app: App) {
   header(app.bout())
   ui.spacer()
+  ui.canvas(height: :fixed(timeline.height), (edit canvas) => timeline.draw(edit canvas, app))
+  ui.styled_text(timeline.legend(), wraps: false)
   ui.label(report.outcome(app), style: Style { color: verdict_color(app.verdict()), bold: true })
   ui.label(report.openings(app.band))
   ui.label(key_hints, style: muted)
-  handle_keys(edit app)
 }
 
 fn header(bout: Bout) {
@@ -38,7 +47,7 @@ fn fighter_title(side: Side, sequence: Sequence, align: ui.Align) {
   ui.styled_text(runs, wraps: false, align: align, width: :fill)
 }
 
-fn handle_keys(edit app: App) {
+fn handle_keys(edit app: App, columns: Int) {
   if ui.is_pressed(:char('a')) { app.slide(-1) }
   if ui.is_pressed(:char('d')) { app.slide(1) }
   if ui.is_pressed(:char('A')) { app.slide(-long_step) }
@@ -49,6 +58,9 @@ fn handle_keys(edit app: App) {
   if ui.is_pressed(:down) { app.widen(-1) }
   if ui.is_pressed(:page_up) { app.widen(long_step) }
   if ui.is_pressed(:page_down) { app.widen(-long_step) }
+  if ui.is_pressed(:char('+')) or ui.is_pressed(:char('=')) { app.zoom_in(columns) }
+  if ui.is_pressed(:char('-')) { app.zoom_out(columns) }
+  if ui.is_pressed(:char('0')) { app.zoom_to_fit() }
   if ui.is_pressed(:char('s')) { app.swap() }
   if ui.is_pressed(:char('q')) { ui.quit() }
 }

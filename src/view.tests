@@ -60,3 +60,15 @@ test "a swap mirrors the outcome, and a second one undoes it" {
   expect screen_after("ns").contains("Offset -5: left lands first on frame 3, during poke.")
   expect screen_after("nss") == screen_after("n")
 }
+
+test "the chart is drawn at any size" (columns: u8, rows: u8) {
+  var app = pokes(), session = ui.Session.new((Int(columns), Int(rows)))
+  session.send_keys("++D-")
+  _ = render(edit session, edit app)
+}
+
+test "+ and - zoom in and out, and stop" {
+  expect screen_after("+") != screen_after("") and screen_after("+-") == screen_after("")
+  expect screen_after("++++++") == screen_after("++") and screen_after("++0") == screen_after("")
+  expect screen_after("---") == screen_after("")
+}

@@ -1,0 +1,58 @@
+// Which frames are in which columns of the screen. The axis is a row of cells, each of which is one
+// frame in one or more columns, or several frames in one column.
+
+const max_cell_columns = 4
+
+pub data Zoom { frames: Int, columns: Int } where frames >= 1 and columns >= 1
+
+pub fn Zoom.closer(self) -> Zoom {
+  if @frames > 1 { return Zoom { frames: @frames / 2, columns: 1 } }
+  Zoom { frames: 1, columns: min(@columns + 1, max_cell_columns) }
+}
+
+pub fn Zoom.farther(self) -> Zoom {
+  if @columns > 1 { return Zoom { frames: 1, columns: @columns - 1 } }
+  Zoom { frames: @frames * 2, columns: 1 }
+}
+
+fn Zoom.cell_of(self, frame: Int) -> Int { frame.floor_div(@frames) }
+
+// The frames that there are to show, including `last`, and the screen's width.
+pub data Extent { first: Int, last: Int, columns: Int }
+
+fn Extent.spare_cells(self, zoom: Zoom) -> Int {
+  @columns / zoom.columns - (zoom.cell_of(@last) - zoom.cell_of(@first) + 1)
+}
+
+// Returns the closest zoom that shows every frame. That takes two columns at least, since frames -1
+// and 0 never share a cell.
+pub fn Extent.fitting_zoom(self) -> Zoom {
+  var zoom = Zoom { frames: 1, columns: max_cell_columns }
+  while @spare_cells(zoom) < 0 and zoom.frames <= @last - @first { zoom = zoom.farther() }
+  zoom
+}
+
+pub type Axis { pub readonly zoom: Zoom, first_cell: Int }
+
+// Centers the frames if they all fit, and otherwise keeps `focus` as near the middle as it can.
+pub fn Axis.new(extent: Extent, zoom: Zoom, focus: Int) -> Axis {
+  start = zoom.cell_of(extent.first)
+  spare = extent.spare_cells(zoom)
+  if spare >= 0 { return Axis { zoom, first_cell: start - spare / 2 } }
+  centered = zoom.cell_of(focus) - extent.columns / zoom.columns / 2
+  Axis { zoom, first_cell: centered.clamp(start, start - spare) }
+}
+
+// Returns the first and the last frame in a column.
+pub fn Axis.frames_in(self, column: Int) -> (Int, Int) {
+  first = (@first_cell + column.floor_div(@zoom.columns)) * @zoom.frames
+  (first, first + @zoom.frames - 1)
+}
+
+// Returns the first column of the frame's cell, which may be off the screen.
+pub fn Axis.column_of(self, frame: Int) -> Int {
+  // No frame falls between two columns.
+  claim @frames_in(result).0 <= frame <= @frames_in(result).1
+
+  (@zoom.cell_of(frame) - @first_cell) * @zoom.columns
+}

@@ -1,0 +1,157 @@
+// The two rulers and the band, on one axis. An offset is the frame on which the right sequence
+// starts, so its place in the band is right below the start of that ruler.
+import extra/tui { Frame, Run, Style }
+import ./app { App }
+import ./axis { Axis }
+import ./band { Band, Verdict }
+import ./palette { Side, muted, strike_mark, verdict_mark, verdict_style, vulnerable_mark }
+import ./report
+import ./sequence { Sequence }
+
+const numbers_row = 0
+const left_names_row = 1
+const left_ruler_row = 2
+const right_ruler_row = 3
+const right_names_row = 4
+const band_row = 5
+const offset_row = 6
+pub const height = 7
+
+// What a fighter is doing. Where several frames share a column, the last of these that applies is
+// shown.
+table Activity | mark: Str {
+  guarding     | " "
+  waiting      | "·"
+  invulnerable | "─"
+  vulnerable   | vulnerable_mark
+  striking     | strike_mark
+}
+
+pub fn draw(edit canvas: Frame, app: App) {
+  axis = app.axis(canvas.columns)
+  bout = app.bout()
+  draw_numbers(edit canvas, axis)
+  draw_names(edit canvas, left_names_row, axis, :left, bout.left, 0)
+  draw_ruler(edit canvas, left_ruler_row, axis, :left, bout.left, 0)
+  draw_ruler(edit canvas, right_ruler_row, axis, :right, bout.right, app.offset)
+  draw_names(edit canvas, right_names_row, axis, :right, bout.right, app.offset)
+  draw_band(edit canvas, axis, app.band)
+  point(edit canvas, offset_row, axis.column_of(app.offset), "▲", offset_caption(app, axis))
+}
+
+fn offset_caption(app: App, axis: Axis) -> Text {
+  caption = "offset {report.signed(app.offset)}"
+  if axis.zoom.frames == 1 { caption } else { "{caption} ({axis.zoom.frames} to a column)" }
+}
+
+// Puts an arrow in a column, with its caption on whichever side has more room.
+fn point(edit canvas: Frame, row: Int, column: Int, arrow: Str, caption: Str) {
+  style = Style { bold: true }
+  if column < 0 { return canvas.put(0, row, "◀ {caption} ", style) }
+  width = tui.display_width(caption)
+  if column >= canvas.columns {
+    canvas.put(canvas.columns - width - 3, row, " {caption} ▶", style)
+  } else if column <= canvas.columns / 2 {
+    canvas.put(column, row, "{arrow} {caption} ", style)
+  } else {
+    canvas.put(column - width - 2, row, " {caption} {arrow}", style)
+  }
+}
+
+fn draw_numbers(edit canvas: Frame, axis: Axis) {
+  (first, _) = axis.frames_in(0)
+  (_, last) = axis.frames_in(canvas.columns - 1)
+  widest = max("|{first}".size, "|{last}".size)
+  var step = 5 * axis.zoom.frames
+  while step / axis.zoom.frames * axis.zoom.columns <= widest + 1 { step *= 2 }
+
+  for tick in first.ceil_div(step)..last.floor_div(step) + 1 {
+    column = axis.column_of(tick * step)
+    label = "|{tick * step}"
+    if column + label.size <= canvas.columns { canvas.put(column, numbers_row, label, muted) }
+  }
+}
+
+fn draw_names(
+  edit canvas: Frame,
+  row: Int,
+  axis: Axis,
+  side: Side,
+  sequence: Sequence,
+  start: Int,
+) {
+  for move in sequence.moves {
+    column = axis.column_of(start + move.start)
+    end = axis.column_of(start + move.end)
+    if column >= canvas.columns { break }
+    shown_from = max(column, 0)
+    if end <= shown_from { continue }
+    label = tui.truncate("{if column < 0 { "…" } else { "[" }}{move.name}", end - shown_from)
+    canvas.put(shown_from, row, label, Style { color: side.color })
+  }
+}
+
+fn draw_ruler(
+  edit canvas: Frame,
+  row: Int,
+  axis: Axis,
+  side: Side,
+  sequence: Sequence,
+  start: Int,
+) {
+  for column in 0..canvas.columns {
+    (first, last) = axis.frames_in(column)
+    activity = busiest(sequence, first - start, last - start)
+    canvas.put(column, row, activity.mark, Style { color: side.color, dim: activity is :waiting })
+  }
+}
+
+fn busiest(sequence: Sequence, first: Int, last: Int) -> Activity {
+  var frame = first, most = Activity.guarding
+  while frame <= last {
+    activity = activity_on(sequence, frame)
+    if Int(activity) > Int(most) { most = activity }
+    frame = sequence.next_change(frame) else break
+  }
+
+  most
+}
+
+fn activity_on(sequence: Sequence, frame: Int) -> Activity {
+  pose = sequence.pose_on(frame)
+  if not pose.strikes.is_empty() { return :striking }
+  is_exposed = not pose.vulnerable.is_empty()
+  if not sequence.is_playing(frame) {
+    return if is_exposed { :waiting } else { :guarding }
+  }
+
+  if is_exposed { :vulnerable } else { :invulnerable }
+}
+
+fn draw_band(edit canvas: Frame, axis: Axis, band: Band) {
+  for column in 0..canvas.columns {
+    (first, last) = axis.frames_in(column)
+    verdict = band.summary(first, last) else continue
+    mark = if axis.column_of(first) == column { verdict_mark(verdict) } else { " " }
+    canvas.put(column, band_row, mark, verdict_style(verdict))
+  }
+}
+
+table legend_text(verdict: Verdict) -> Str {
+  :opening           => " opening  "
+  :trade             => " trade  "
+  :left_interrupts   => " left interrupts  "
+  :right_hits_stance => ""
+  :left_hits_stance  => " right, left hits a stance  "
+  :miss              => " no hit"
+}
+
+pub fn legend() -> List<Run> {
+  var runs = List<Run>()
+  for verdict in Verdict.all {
+    runs.push(Run { text: verdict_mark(verdict), style: verdict_style(verdict) })
+    runs.push(Run { text: legend_text(verdict), style: muted })
+  }
+
+  runs
+}
