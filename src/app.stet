@@ -3,12 +3,18 @@ import ./axis { Axis, Extent, Zoom }
 import ./band { Band, Verdict, is_opening }
 import ./bout { Bout, Outcome }
 
+// What was moved last, and so is kept on the screen.
+type Focus = offset | cursor
+
 // The band holds its own bout, so it can't be shown beside other fighters or another distance.
 pub type App {
   pub readonly band: Frozen<Band>,
   pub readonly offset: Int = 0,
   // With none, the zoom is the closest that shows the whole chart.
   zoom: Zoom? = none,
+  // With none, the cursor follows the first hit.
+  parked_cursor: Int? = none,
+  focus: Focus = :offset,
 }
   claim @band.first() <= @offset <= @band.last()
 
@@ -24,9 +30,27 @@ pub fn App.outcome(self) -> Outcome { @bout().outcome(@offset) }
 
 pub fn App.verdict(self) -> Verdict { @band.verdict(@offset) }
 
+// The cursor stays between the first frame of either sequence and the frame after both have ended.
+pub fn App.cursor(self) -> Int {
+  wanted = @parked_cursor else @outcome().frame() else @offset
+  wanted.clamp(min(0, @offset), max(@bout().left.length, @offset + @bout().right.length))
+}
+
+pub fn App.move_cursor(edit self, frames: Int) {
+  @parked_cursor = @cursor() + frames
+  @parked_cursor = @cursor()
+  @focus = :cursor
+}
+
+pub fn App.follow_first_hit(edit self) {
+  @parked_cursor = none
+  @focus = :cursor
+}
+
 // Slides the right sequence, which stops at the ends of the band.
 pub fn App.slide(edit self, frames: Int) {
   @offset = (@offset + frames).clamp(@band.first(), @band.last())
+  @focus = :offset
 }
 
 // Slides to the start of the next opening, going around from the last to the first.
@@ -37,7 +61,7 @@ pub fn App.next_opening(edit self) {
 
   openings = @band.openings()
   next = openings.first_where(opening => opening.first > @offset) else openings.first() else return
-  @offset = next.first
+  @show_opening(next.first)
 }
 
 pub fn App.previous_opening(edit self) {
@@ -48,7 +72,15 @@ pub fn App.previous_opening(edit self) {
   openings = @band.openings()
   previous =
     openings.last_where(opening => opening.first < @offset) else openings.last() else return
-  @offset = previous.first
+  @show_opening(previous.first)
+}
+
+fn App.show_opening(edit self, offset: Int) {
+  proved require @band.first() <= offset <= @band.last()
+
+  @offset = offset
+  @parked_cursor = none
+  @focus = :offset
 }
 
 // The fighters can't start closer than on the same spot.
@@ -60,6 +92,7 @@ pub fn App.widen(edit self, length: Int) {
 pub fn App.swap(edit self) {
   claim identical(@band.bout, (old @band).bout.swapped()) and @offset == -(old @offset)
 
+  if @parked_cursor is not none { @parked_cursor = @cursor() - @offset }
   @set_bout(@bout().swapped(), -@offset)
 }
 
@@ -75,7 +108,12 @@ fn App.extent(self, columns: Int) -> Extent {
 
 pub fn App.axis(self, columns: Int) -> Axis {
   extent = @extent(columns)
-  Axis.new(extent, @zoom else extent.fitting_zoom(), @offset)
+  focus = match @focus {
+    :offset => @offset
+    :cursor => @cursor()
+  }
+
+  Axis.new(extent, @zoom else extent.fitting_zoom(), focus)
 }
 
 pub fn App.zoom_in(edit self, columns: Int) { @zoom = @axis(columns).zoom.closer() }

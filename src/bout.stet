@@ -58,7 +58,7 @@ pub spec fn is_outcome(bout: Bout, offset: Int, outcome: Outcome) -> Bool {
   }
 }
 
-pub fn is_hit(attack: Pose, target: Pose, distance: Int) -> Bool {
+fn is_hit(attack: Pose, target: Pose, distance: Int) -> Bool {
   claim result == hits(attack, target, distance)
 
   for strike in attack.strikes {
@@ -71,6 +71,15 @@ pub fn is_hit(attack: Pose, target: Pose, distance: Int) -> Bool {
   }
 
   false
+}
+
+// Returns whether the left fighter lands on this frame, and whether the right one does.
+pub fn Bout.landings(self, offset: Int, frame: Int) -> (Bool, Bool) {
+  claim result.0 == left_lands(self, offset, frame) and result.1 == right_lands(self, offset, frame)
+
+  left = @left.pose_on(frame)
+  right = @right.pose_on(frame - offset)
+  (is_hit(left, right, @distance), is_hit(right, left, @distance))
 }
 
 spec fn lands(attacker: Sequence, defender: Sequence, distance: Int, lag: Int, frame: Int) -> Bool {

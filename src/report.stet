@@ -31,6 +31,20 @@ fn first_hit(frame: Int, target: Sequence, target_frame: Int) -> Text {
   "lands first on frame {frame}, {timing}."
 }
 
+// Both sequences play on after the first hit, though a game would cut one short.
+pub fn cursor(app: App) -> Text {
+  frame = app.cursor()
+  landing: Str = match app.bout().landings(app.offset, frame) {
+    (true, true) => ": both land"
+    (true, false) => ": left lands"
+    (false, true) => ": right lands"
+    (false, false) => ""
+  }
+
+  is_late = app.outcome().frame() is some(first) and first < frame
+  "frame {frame}{landing}{if is_late { " (after first hit)" } else { "" }}"
+}
+
 // The counts come first, since a narrow screen cuts the lists short.
 pub fn openings(band: Band) -> Text {
   found = band.openings()

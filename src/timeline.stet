@@ -8,14 +8,15 @@ import ./palette { Side, muted, strike_mark, verdict_mark, verdict_style, vulner
 import ./report
 import ./sequence { Sequence }
 
-const numbers_row = 0
-const left_names_row = 1
-const left_ruler_row = 2
-const right_ruler_row = 3
-const right_names_row = 4
-const band_row = 5
-const offset_row = 6
-pub const height = 7
+const cursor_row = 0
+const numbers_row = 1
+const left_names_row = 2
+const left_ruler_row = 3
+const right_ruler_row = 4
+const right_names_row = 5
+const band_row = 6
+const offset_row = 7
+pub const height = 8
 
 // What a fighter is doing. Where several frames share a column, the last of these that applies is
 // shown.
@@ -35,8 +36,22 @@ pub fn draw(edit canvas: Frame, app: App) {
   draw_ruler(edit canvas, left_ruler_row, axis, :left, bout.left, 0)
   draw_ruler(edit canvas, right_ruler_row, axis, :right, bout.right, app.offset)
   draw_names(edit canvas, right_names_row, axis, :right, bout.right, app.offset)
+  draw_cursor(edit canvas, axis, app)
   draw_band(edit canvas, axis, app.band)
   point(edit canvas, offset_row, axis.column_of(app.offset), "▲", offset_caption(app, axis))
+}
+
+// The cursor's line keeps the rulers' marks, so that it doesn't hide the frame that it's on.
+fn draw_cursor(edit canvas: Frame, axis: Axis, app: App) {
+  column = axis.column_of(app.cursor())
+  point(edit canvas, cursor_row, column, "▼", report.cursor(app))
+
+  (first, last) = axis.frames_in(column)
+  left = busiest(app.bout().left, first, last)
+  right = busiest(app.bout().right, first - app.offset, last - app.offset)
+  style = Style { color: :white, background: :numbered(240), bold: true }
+  canvas.put(column, left_ruler_row, left.mark, style)
+  canvas.put(column, right_ruler_row, right.mark, style)
 }
 
 fn offset_caption(app: App, axis: Axis) -> Text {

@@ -14,14 +14,15 @@ fn rows(app: App, columns: Int) -> List<Text> {
 test "the rulers and the band line up" {
   var app = pokes()
   app.next_opening()
-  expect rows(app, 37).join("\n") == """
-        |-5  |0   |5   |10  |15  |20  |25
-             [poke    [poke
-    ·········░░░██░░░░░░░██░░░░··········
-                  ░░░██░░░░
-                  [poke
-    rrrrrrRRRTLLLLRRRRTLLLLRrrrr
-                  ▲ offset +5
+  expect rows(app, 40).join("\n") == """
+                      ▼ frame 8: right lands
+    |-10      |0        |10       |20
+              [poke    [poke
+    ··········░░░██░░░░░░░██░░░░············
+                   ░░░██░░░░
+                   [poke
+     rrrrrrRRRTLLLLRRRRTLLLLRrrrr
+                   ▲ offset +5
     """
 }
 
@@ -36,6 +37,7 @@ test "zoomed in, the chart scrolls with the offset" {
   app.zoom_in(40)
   app.slide(17)
   expect rows(app, 40).join("\n") == """
+         frame 17: right lands ▼
           |10            |15            |20
     …p…[poke
     ░░░░░░░░░░░░██████░░░░░░░░░░░░··········

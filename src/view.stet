@@ -11,7 +11,7 @@ import ./timeline
 // How far the keys that move faster go.
 const long_step = 10
 
-const key_hints = "a d slide  ↑↓ distance  + - zoom  n opening  s swap  q quit"
+const key_hints = "←→ cursor  a d slide  ↑↓ distance  + - zoom  n opening  s swap  q quit"
 
 pub fn show(edit app: App) {
   ui.with_size((columns, _) => {
@@ -48,6 +48,11 @@ fn fighter_title(side: Side, sequence: Sequence, align: ui.Align) {
 }
 
 fn handle_keys(edit app: App, columns: Int) {
+  if ui.is_pressed(:left) { app.move_cursor(-1) }
+  if ui.is_pressed(:right) { app.move_cursor(1) }
+  if ui.is_pressed(:left, mods: :shift) { app.move_cursor(-long_step) }
+  if ui.is_pressed(:right, mods: :shift) { app.move_cursor(long_step) }
+  if ui.is_pressed(:enter) { app.follow_first_hit() }
   if ui.is_pressed(:char('a')) { app.slide(-1) }
   if ui.is_pressed(:char('d')) { app.slide(1) }
   if ui.is_pressed(:char('A')) { app.slide(-long_step) }

@@ -3,6 +3,9 @@ import ./model { poke }
 
 const up = "\x1b[A"
 const down = "\x1b[B"
+const left = "\x1b[D"
+const right = "\x1b[C"
+const far_right = "\x1b[1;2C"
 const page_up = "\x1b[5~"
 const page_down = "\x1b[6~"
 
@@ -71,4 +74,31 @@ test "+ and - zoom in and out, and stop" {
   expect screen_after("+") != screen_after("") and screen_after("+-") == screen_after("")
   expect screen_after("++++++") == screen_after("++") and screen_after("++0") == screen_after("")
   expect screen_after("---") == screen_after("")
+}
+
+test "the cursor follows the first hit until it's moved, and again after Enter or n" {
+  expect screen_after("ddd").contains("frame 3: both land\n")
+  expect screen_after("{right}ddd").contains("frame 1\n")
+  expect screen_after("{right}ddd\r").contains("frame 3: both land\n")
+  expect screen_after("{right}n").contains("frame 8: right lands\n")
+}
+
+test "a frame after the first hit says so" {
+  expect screen_after(right.repeat(3)).contains("frame 3: left lands (after first hit)")
+}
+
+test "the cursor stops at either end, and comes straight back" {
+  expect screen_after(left.repeat(9) + right).contains("frame -2\n")
+  expect screen_after(far_right.repeat(4) + left).contains("frame 17 (after first hit)")
+}
+
+test "a swap keeps the cursor on the same poses" {
+  expect screen_after("n{right}s").contains("frame 4: left lands (after first hit)")
+}
+
+test "zoomed in, the chart scrolls to whatever moved last" {
+  start = App.new(Bout { left: poke(60, repeats: 9), right: poke(60), distance: 50 })
+  scrolled = "++++{far_right.repeat(6)}"
+  expect screen_after(scrolled, start).contains("◀ offset -3")
+  expect screen_after("{scrolled}d", start).contains("frame 60 (after first hit) ▶")
 }
