@@ -73,6 +73,23 @@ fn is_hit(attack: Pose, target: Pose, distance: Int) -> Bool {
   false
 }
 
+// Returns where the strikes land, as the attacker sees it.
+pub fn hit_areas(attack: Pose, target: Pose, distance: Int) -> List<Rect> {
+  claim result.is_empty() != hits(attack, target, distance)
+
+  var found = List<Rect>()
+  for strike in attack.strikes {
+    for area in target.vulnerable {
+      if strike.contact(area, distance) is some(shared) {
+        prove share(strike, area, distance, shared.left, shared.bottom)
+        found.push(shared)
+      }
+    }
+  }
+
+  found
+}
+
 // Returns whether the left fighter lands on this frame, and whether the right one does.
 pub fn Bout.landings(self, offset: Int, frame: Int) -> (Bool, Bool) {
   claim result.0 == left_lands(self, offset, frame) and result.1 == right_lands(self, offset, frame)

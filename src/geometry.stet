@@ -24,6 +24,16 @@ pub fn Rect.mirrored(self, distance: Int) -> Rect {
   Rect { ..self, left: distance - @right, right: distance - @left }
 }
 
+// Returns the smallest rectangle that holds both.
+pub fn Rect.union(self, other: Rect) -> Rect {
+  Rect {
+    left: min(@left, other.left),
+    bottom: min(@bottom, other.bottom),
+    right: max(@right, other.right),
+    top: max(@top, other.top),
+  }
+}
+
 pub fn Rect.intersection(self, other: Rect) -> Rect? {
   left = max(@left, other.left)
   bottom = max(@bottom, other.bottom)

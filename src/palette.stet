@@ -1,4 +1,4 @@
-// How things look. Whatever has a color also has a mark of its own, so nothing is lost without one.
+// How things look. Each outcome and kind of area has its own mark, so it reads without color.
 import extra/tui { Color, Style }
 import ./band { Verdict }
 
@@ -39,3 +39,5 @@ pub table verdict_style(verdict: Verdict) -> Style {
 
 pub const strike_mark = "█"
 pub const vulnerable_mark = "░"
+pub const hit_mark = "X"
+pub const hit_style = Style { color: :black, background: :yellow, bold: true }

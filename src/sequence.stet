@@ -46,6 +46,15 @@ fn Pose.advanced(self, length: Int) -> Pose {
   }
 }
 
+// Returns the pose as it's seen by an opponent who starts `distance` away.
+pub fn Pose.mirrored(self, distance: Int) -> Pose {
+  Pose {
+    position: distance - @position,
+    vulnerable: @vulnerable.map(area => area.mirrored(distance)),
+    strikes: @strikes.map(area => area.mirrored(distance)),
+  }
+}
+
 fn Stance.pose_at(self, position: Int) -> Pose {
   Pose { position, vulnerable: @vulnerable.map(area => area.advanced(position)) }
 }

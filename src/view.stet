@@ -5,24 +5,28 @@ import ./app { App }
 import ./bout { Bout }
 import ./palette { Side, muted, verdict_color }
 import ./report
-import ./sequence { Sequence }
+import ./sequence { Pose, Sequence }
+import ./stage { Scene }
 import ./timeline
 
 // How far the keys that move faster go.
 const long_step = 10
 
+// The lists of rectangles are left out if they would make the picture narrower than they are.
+const min_list_width = 23
+
 const key_hints = "←→ cursor  a d slide  ↑↓ distance  + - zoom  n opening  s swap  q quit"
 
 pub fn show(edit app: App) {
   ui.with_size((columns, _) => {
-    chart(app)
+    chart(app, columns)
     handle_keys(edit app, columns)
   })
 }
 
-fn chart(app: App) {
+fn chart(app: App, columns: Int) {
   header(app.bout())
-  ui.spacer()
+  fighters(app, columns)
   ui.canvas(height: :fixed(timeline.height), (edit canvas) => timeline.draw(edit canvas, app))
   ui.styled_text(timeline.legend(), wraps: false)
   ui.label(report.outcome(app), style: Style { color: verdict_color(app.verdict()), bold: true })
@@ -45,6 +49,30 @@ fn fighter_title(side: Side, sequence: Sequence, align: ui.Align) {
   ]
 
   ui.styled_text(runs, wraps: false, align: align, width: :fill)
+}
+
+fn fighters(app: App, columns: Int) {
+  bout = app.bout()
+  frame = app.cursor()
+  scene = Scene.new(bout, app.offset, frame)
+  list_width = max(min_list_width, columns / 4)
+  has_lists = columns >= 3 * list_width
+  ui.row(height: :fill, gap: 1, () => {
+    if has_lists { area_list(:left, bout.left, frame, scene.left, list_width) }
+    ui.canvas((edit canvas) => stage.draw(edit canvas, bout, scene))
+    if has_lists {
+      area_list(:right, bout.right, frame - app.offset, scene.right, list_width)
+    }
+  })
+}
+
+fn area_list(side: Side, sequence: Sequence, frame: Int, pose: Pose, width: Size) {
+  align: ui.Align = if side is :left { :left } else { :right }
+  ui.column(width: :fixed(width), padding: (0, 1), () => {
+    for index, line in stage.describe(sequence, frame, pose) {
+      ui.text(line, style: Style { color: side.color, bold: index == 0 }, align: align)
+    }
+  })
 }
 
 fn handle_keys(edit app: App, columns: Int) {

@@ -1,0 +1,114 @@
+// Both fighters' rectangles on one frame. They're drawn, and listed, on the left fighter's floor: x
+// runs to the right from where that fighter starts.
+import extra/tui { Frame, Style }
+import ./bout { Bout, hit_areas, left_lands, right_lands }
+import ./geometry { Rect }
+import ./palette { Side, hit_mark, hit_style, muted, strike_mark, vulnerable_mark }
+import ./sequence { Pose, Sequence }
+
+pub data Scene { left: Pose, right: Pose, hits: List<Rect> }
+
+pub fn Scene.new(bout: Bout, offset: Int, frame: Int) -> Scene {
+  claim result.hits.is_empty()
+    == (not left_lands(bout, offset, frame) and not right_lands(bout, offset, frame))
+
+  left = bout.left.pose_on(frame)
+  right = bout.right.pose_on(frame - offset)
+  right_hits = hit_areas(right, left, bout.distance).map(area => area.mirrored(bout.distance))
+  Scene {
+    left,
+    right: right.mirrored(bout.distance),
+    hits: hit_areas(left, right, bout.distance) + right_hits,
+  }
+}
+
+// All the room that a sequence takes, so that the picture keeps its scale from frame to frame.
+fn reach(sequence: Sequence) -> Rect {
+  var room = pose_reach(sequence.before).union(pose_reach(sequence.after))
+  for phase in sequence.phases { room = room.union(pose_reach(phase.pose)) }
+  room
+}
+
+fn pose_reach(pose: Pose) -> Rect {
+  var room = feet(pose)
+  for area in pose.vulnerable { room = room.union(area) }
+  for area in pose.strikes { room = room.union(area) }
+  room
+}
+
+fn feet(pose: Pose) -> Rect {
+  Rect { left: pose.position - 1, bottom: 0, right: pose.position + 1, top: 1 }
+}
+
+// Stretches `room` over a grid of cells, whose row 0 is at the bottom.
+type Camera { room: Rect, columns: Int, rows: Int }
+
+// Returns the cells that an area touches, so that a thin one is never lost. Two areas that are
+// close may share a cell, which is why hits are marked from the exact rectangles.
+fn Camera.cells(self, area: Rect) -> Rect {
+  width = @room.right - @room.left
+  height = @room.top - @room.bottom
+  Rect {
+    left: ((area.left - @room.left) * @columns).floor_div(width),
+    bottom: ((area.bottom - @room.bottom) * @rows).floor_div(height),
+    right: ((area.right - @room.left) * @columns).ceil_div(width),
+    top: ((area.top - @room.bottom) * @rows).ceil_div(height),
+  }
+}
+
+fn Camera.fill(self, edit canvas: Frame, cells: Rect, mark: Str, style: Style) {
+  line = mark.repeat(cells.right - cells.left)
+  for row in cells.bottom..cells.top { canvas.put(cells.left, @rows - 1 - row, line, style) }
+}
+
+// A cell that both fighters are in has neither's color.
+fn Camera.fill_both(self, edit canvas: Frame, left: [Rect], right: [Rect], mark: Str) {
+  left_cells = left.map(area => @cells(area))
+  for cells in left_cells {
+    @fill(edit canvas, cells, mark, Style { color: Side.left.color })
+  }
+
+  right_cells = right.map(area => @cells(area))
+  for cells in right_cells {
+    @fill(edit canvas, cells, mark, Style { color: Side.right.color })
+  }
+
+  for own in left_cells {
+    for other in right_cells {
+      if own.intersection(other) is some(both) { @fill(edit canvas, both, mark, Style {}) }
+    }
+  }
+}
+
+pub fn draw(edit canvas: Frame, bout: Bout, scene: Scene) {
+  floor_row = canvas.rows - 1
+  if floor_row < 1 or canvas.columns < 1 { return }
+  room = reach(bout.left).union(reach(bout.right).mirrored(bout.distance))
+  camera = Camera { room, columns: canvas.columns, rows: floor_row }
+
+  camera.fill_both(edit canvas, scene.left.vulnerable, scene.right.vulnerable, vulnerable_mark)
+  camera.fill_both(edit canvas, scene.left.strikes, scene.right.strikes, strike_mark)
+  for area in scene.hits {
+    camera.fill(edit canvas, camera.cells(area), hit_mark, hit_style)
+  }
+
+  canvas.put(0, floor_row, "▔".repeat(canvas.columns), muted)
+  canvas.put(camera.cells(feet(scene.left)).left, floor_row, "▶", Style { color: Side.left.color })
+  right_feet = camera.cells(feet(scene.right)).right - 1
+  canvas.put(right_feet, floor_row, "◀", Style { color: Side.right.color })
+}
+
+// Says what a fighter is doing on their own `frame`, and gives the exact edges of their areas.
+pub fn describe(sequence: Sequence, frame: Int, pose: Pose) -> List<Text> {
+  var lines: List<Text> = match sequence.move_on(frame) {
+    some(move) => ["{move.name} {frame - move.start + 1}/{move.end - move.start}"]
+    none => ["{sequence.stance.name} (stance)"]
+  }
+
+  for area in pose.strikes { lines.push("{strike_mark} {edges(area)}") }
+  for area in pose.vulnerable { lines.push("{vulnerable_mark} {edges(area)}") }
+  if pose.vulnerable.is_empty() { lines.push("can't be hit") }
+  lines
+}
+
+fn edges(area: Rect) -> Text { "x {area.left}..{area.right} y {area.bottom}..{area.top}" }
