@@ -47,10 +47,10 @@ move overhead
     strike 35 90 120 60
 
 move twirl
-  frames 2
+  frames 1
     vulnerable -20 0 45 140
     vulnerable -5 140 24 30
-  frames 3
+  frames 4
     vulnerable -20 0 45 140
     vulnerable -5 140 24 30
     strike 30 30 95 140
@@ -105,7 +105,7 @@ sequence flowing-staff from ready
 sequence jab from guard
   play jab
 
-# The twirl closes the gap between the sweep and the overhead.
+# The twirl fills the gap between the sweep and the overhead, so a jab can only trade.
 sequence sealed-staff from ready
   play thrust sweep twirl overhead withdraw
 

@@ -96,6 +96,9 @@ pub fn App.swap(edit self) {
   @set_bout(@bout().swapped(), -@offset)
 }
 
+// Changes the fighters, and starts again at the first opening.
+pub fn App.choose(edit self, bout: Bout) { self = App { ..App.new(bout), zoom: @zoom } }
+
 fn App.set_bout(edit self, bout: Bout, offset: Int) {
   @band = Frozen.of(Band.new(bout))
   @offset = offset.clamp(@band.first(), @band.last())

@@ -11,7 +11,7 @@ import ./app { App }
 import ./bout { Bout }
 import ./moves_file { Library, Mistake }
 import ./sequence { Sequence }
-import ./view
+import ./view { Screen }
 
 // Shows who lands first at every relative timing of two move sequences, and where an opening
 // remains. With no FILE of moves, it shows a sample.
@@ -32,9 +32,9 @@ type UnknownSequence { name: Text, known: List<Text> }
 const time_to_stop = 5s
 
 // Takes over the terminal, runs the view until it ends, and then puts the terminal back.
-fn run_on_screen(edit app: App) -> ui.Ending {
+fn run_on_screen(edit state: Screen) -> ui.Ending {
   (ending, received) = terminal.full_screen(time_to_stop, screen => with ScreenIo = screen.io() {
-    ui.run(edit app, (edit draft, edit provider) => with ui.View = edit provider {
+    ui.run(edit state, (edit draft, edit provider) => with ui.View = edit provider {
       view.show(edit draft)
     })
   })
@@ -79,8 +79,8 @@ fn main() -> u8 {
     return io.report(2, "sparring: there's no sequence called {e.name}. The choices are {known}")
   }
 
-  var app = App.new(bout)
-  ending = run_on_screen(edit app) catch e {
+  var state = Screen { app: App.new(bout), sequences: library.sequences }
+  ending = run_on_screen(edit state) catch e {
     return io.report(1, "sparring: can't use the terminal: {e}")
   }
 

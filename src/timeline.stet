@@ -157,7 +157,7 @@ table legend_text(verdict: Verdict) -> Str {
   :trade             => " trade  "
   :left_interrupts   => " left interrupts  "
   :right_hits_stance => ""
-  :left_hits_stance  => " right, left hits a stance  "
+  :left_hits_stance  => " hits a waiting fighter  "
   :miss              => " no hit"
 }
 

@@ -4,6 +4,7 @@ import extra/tui { Run, Style }
 import ./app { App }
 import ./bout { Bout }
 import ./palette { Side, muted, verdict_color }
+import ./picker { Picker }
 import ./report
 import ./sequence { Pose, Sequence }
 import ./stage { Scene }
@@ -15,12 +16,64 @@ const long_step = 10
 // The lists of rectangles are left out if they would make the picture narrower than they are.
 const min_list_width = 23
 
-const key_hints = "←→ cursor  a d slide  ↑↓ distance  + - zoom  n opening  s swap  q quit"
+const key_hints = "←→ cursor  a d slide  ↑↓ distance  + - zoom  1 2 fighters  ? more  q quit"
 
-pub fn show(edit app: App) {
+const help = """
+  ← →    Move the cursor a frame, or ten with Shift
+  Enter  Have the cursor follow the first hit
+  a d    Slide the right sequence a frame, or ten with A D
+  n p    Go to the next or previous opening
+  ↑ ↓    Change the distance by 1, or by 10 with PgUp PgDn
+  + - 0  Zoom in, out, or to the whole chart
+  1 2    Choose the left or right fighter's sequence
+  s      Swap the fighters
+
+  █ striking   ░ vulnerable   X a hit
+  ─ can't be hit   · waiting, and vulnerable
+
+  An opening is an offset at which the right fighter
+  lands first, alone, during the left sequence.
+  """
+
+pub data Screen {
+  app: App,
+  sequences: List<Frozen<Sequence>>,
+  picker: Picker? = none,
+  is_help_open: Bool = false,
+}
+
+pub fn show(edit screen: Screen) {
   ui.with_size((columns, _) => {
-    chart(app, columns)
-    handle_keys(edit app, columns)
+    chart(screen.app, columns)
+    handle_keys(edit screen.app, columns)
+  })
+
+  if ui.is_pressed(:char('1')) { screen.open_picker(:left) }
+  if ui.is_pressed(:char('2')) { screen.open_picker(:right) }
+  if ui.is_pressed(:char('?')) { screen.is_help_open = true }
+  screen.show_picker()
+  if screen.is_help_open { screen.show_help() }
+}
+
+fn Screen.open_picker(edit self, side: Side) { @picker = Picker.new(side, @app.bout(), @sequences) }
+
+fn Screen.show_picker(edit self) {
+  edit open = @picker else return
+  match open.show() {
+    :undecided => return
+    :canceled => {}
+    :chosen(bout) => @app.choose(bout)
+  }
+
+  @picker = none
+}
+
+fn Screen.show_help(edit self) {
+  ui.dialog("help", "Keys and marks (Esc closes)", width: :fixed(62), () => {
+    ui.text(help)
+    if ui.is_pressed(:escape) or ui.is_pressed(:char('?')) or ui.is_pressed(:char('q')) {
+      @is_help_open = false
+    }
   })
 }
 

@@ -1,8 +1,10 @@
 // A Session runs the view with no terminal.
 import ./model { poke }
+import ./moves_file
 
 const up = "\x1b[A"
 const down = "\x1b[B"
+const escape = "\x1b"
 const left = "\x1b[D"
 const right = "\x1b[C"
 const far_right = "\x1b[1;2C"
@@ -14,14 +16,26 @@ fn pokes() -> App {
   App.new(Bout { left: poke(60, repeats: 2), right: poke(60, is_exposed: false), distance: 50 })
 }
 
-fn render(edit session: ui.Session, edit app: App) -> tui.Frame {
-  session.render((edit provider) => with ui.View = edit provider { show(edit app) })
+fn render(edit session: ui.Session, edit screen: Screen) -> tui.Frame {
+  session.render((edit provider) => with ui.View = edit provider { show(edit screen) })
 }
 
-fn screen_after(keys: Str, take start: App = pokes()) -> Text {
-  var app = start, session = ui.Session.new((100, 24))
+fn screen_after(keys: Str, app: App = pokes()) -> Text {
+  var screen = Screen { app, sequences: [] }, session = ui.Session.new((100, 24))
   session.send_keys(keys)
-  render(edit session, edit app).text()
+  render(edit session, edit screen).text()
+}
+
+fn sample_screen() -> Screen {
+  library = moves_file.parse(moves_file.sample)
+  bout = Bout { left: library.sequences[0], right: library.sequences[1], distance: 150 }
+  Screen { app: App.new(bout), sequences: library.sequences }
+}
+
+fn sample_after(keys: Str) -> Text {
+  var screen = sample_screen(), session = ui.Session.new((80, 24))
+  session.send_keys(keys, uses_alt: false)
+  render(edit session, edit screen).text()
 }
 
 test "it starts at the first opening, and lists them all" {
@@ -65,9 +79,9 @@ test "a swap mirrors the outcome, and a second one undoes it" {
 }
 
 test "the chart is drawn at any size" (columns: u8, rows: u8) {
-  var app = pokes(), session = ui.Session.new((Int(columns), Int(rows)))
-  session.send_keys("++D-")
-  _ = render(edit session, edit app)
+  var screen = sample_screen(), session = ui.Session.new((Int(columns), Int(rows)))
+  session.send_keys("++D-2")
+  _ = render(edit session, edit screen)
 }
 
 test "+ and - zoom in and out, and stop" {
@@ -101,4 +115,40 @@ test "zoomed in, the chart scrolls to whatever moved last" {
   scrolled = "++++{far_right.repeat(6)}"
   expect screen_after(scrolled, start).contains("◀ offset -3")
   expect screen_after("{scrolled}d", start).contains("frame 60 (after first hit) ▶")
+}
+
+fn has_row(screen: Str, name: Str, findings: Str) -> Bool {
+  screen.lines().any(line => line.contains("{name}  ") and line.contains(findings))
+}
+
+test "the picker shows what each choice leaves open" {
+  expect has_row(sample_after("1"), "flowing-staff", "1 opening, 2 trades")
+  expect has_row(sample_after("1"), "sealed-staff", "No opening")
+}
+
+test "Enter chooses a sequence for one side, and Esc leaves things as they were" {
+  sealed = sample_after("1{down}{down}\r")
+  expect sealed.contains("Left: sealed-staff") and sealed.contains("Right: jab")
+  expect sealed.contains("No opening")
+  kick = sample_after("2{down}{down}\r")
+  expect kick.contains("Left: flowing-staff") and kick.contains("Right: front-kick")
+  expect sample_after("d2{down}{escape}") == sample_after("d")
+}
+
+test "the help opens and closes" {
+  expect sample_after("?").contains("Swap the fighters")
+  expect sample_after("?{escape}") == sample_after("")
+}
+
+test "after any keys, what's called an opening is a first hit by the right" (choices: List<u8>) {
+  var screen = sample_screen(), session = ui.Session.new((80, 24))
+  _ = render(edit session, edit screen)
+  for choice in choices.first_items(40) {
+    events = session.active_events()
+    session.send_event(events[choice % events.size])
+    text = render(edit session, edit screen).text()
+    app = screen.app
+    is_open = app.outcome() is :right_first(frame) and app.bout().left.is_playing(frame)
+    expect text.contains(": an opening.") == is_open
+  }
 }
