@@ -18,6 +18,9 @@ const band_row = 6
 const offset_row = 7
 pub const height = 8
 
+// A bracket, a letter and an ellipsis.
+const min_name_width = 3
+
 // What a fighter is doing. Where several frames share a column, the last of these that applies is
 // shown.
 table Activity | mark: Str {
@@ -100,7 +103,7 @@ fn draw_names(
     end = axis.column_of(start + move.end)
     if column >= canvas.columns { break }
     shown_from = max(column, 0)
-    if end <= shown_from { continue }
+    if end - shown_from < min_name_width { continue }
     label = tui.truncate("{if column < 0 { "…" } else { "[" }}{move.name}", end - shown_from)
     canvas.put(shown_from, row, label, Style { color: side.color })
   }

@@ -29,6 +29,7 @@ test "the rulers and the band line up" {
 test "zoomed out, a column shows any strike or opening that's in it" {
   chart = rows(pokes(), 11)
   expect chart[left_ruler_row] == "···██░█░···" and chart[band_row] == "rrRTRRRr"
+  expect chart[left_names_row].is_empty()
 }
 
 test "zoomed in, the chart scrolls with the offset" {
