@@ -1,0 +1,50 @@
+// Runs the built program on very long sequences, and on the largest numbers that a file can hold.
+import ./driver
+
+// A minute at 60 frames a second, with a new pose on every frame. Nobody is in reach, so no search
+// ends early.
+fn a_minute_each() -> Text {
+  body = "vulnerable -20 0 40 140\nvulnerable -10 140 24 30\n"
+  var text = "distance 200\nstance ready\n{body}move swing\n"
+  for frame in 0..20 {
+    text.add("frames 1\n{body}")
+    if frame >= 15 { text.add("strike 20 {100 + frame} 50 10\n") }
+  }
+
+  text + "sequence long from ready\nplay{" swing".repeat(180)}\n"
+}
+
+// The reply strikes on one frame, and the other fighter can be hit on just one, so there's one
+// opening among 196,609 offsets.
+const largest_numbers = """
+  distance 2147483647
+  stance guard
+  move slip
+    frames 65535 step -2147483647
+    frames 1 step 2147483647
+      vulnerable -2147483648 -2147483648 2147483647 2147483647
+    frames 65535
+  move lunge
+    frames 65535
+    frames 1
+    frames 1 step 2147483647
+      strike 0 -2147483648 2147483647 2147483647
+  sequence slip from guard
+    play slip
+  sequence lunge from guard
+    play lunge
+  """
+
+fn main() {
+  driver.play(a_minute_each(), [
+    ("", "No opening at this distance."),
+    ("D", "Offset +10: nobody lands."),
+    ("s", "Offset -10: nobody lands."),
+  ])
+
+  driver.play(largest_numbers, [
+    ("", "1 opening at this distance. Open: -1."),
+    ("++++++++++++++++++++d", "Offset 0: nobody lands."),
+    ("n", "Offset -1: an opening. Right lands first on frame 65535, during slip."),
+  ])
+}
