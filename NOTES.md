@@ -16,3 +16,16 @@ SPEC.md is silent on these, so each has an answer for now.
 5. An opening is reported only if the chosen reply really lands first.
 6. If I'm told that there's no opening, then no timing has one, and zooming out never hides one.
 7. A file with a mistake in it is refused with the line, and never charted in part.
+
+## Other rules that a user would notice
+- There's no hit stun, blocking stun or pushback, and fighters pass through each other without turning. Only the first hit decides an outcome. Both sequences play on after it, and the cursor says "after first hit".
+- Findings are for the chosen distance only.
+- The band and the slider run from the offset at which the reply ends as the left sequence starts, to the one at which it starts as that sequence ends. No opening or trade can be further out.
+- In a count, neighboring offsets are one opening or one trade.
+- Where offsets share a column, it shows the first of these that it holds: an opening, a trade, `L`, `r`, `l`, a miss. On a ruler, a strike wins.
+- The picture is stretched to fit and rounds rectangles outward, so two may seem to meet when they don't. Only `X` is a hit. The lists beside it have exact edges, measured from where the left fighter starts, and need 69 columns.
+- Frames are counted from 0 at the left sequence's start. A move's own frames are counted from 1, as in "jab 6/12".
+- A swap negates the offset, and keeps the same poses under a cursor that was moved.
+- The chart starts at the first opening, or at offset 0 if there's none, and does so again when a fighter is chosen.
+- By default the file's first sequence faces its second, or itself if it's the only one. The distance can't go below 0.
+- The exit code is 1 for a bad file or no terminal, 2 for a bad option or sequence name, and 130 after Ctrl-C.
