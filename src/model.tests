@@ -9,24 +9,56 @@ pub type Short = Int where 1 <= it <= 4
 pub type Gap = Int where 0 <= it <= 8
 pub data Area { x: Small, y: Small, width: Short, height: Short }
 pub type Areas = List<Area> where it.size <= 3
-pub data Beat { frames: Short, step: Small, vulnerable: Areas, strikes: Areas }
+
+// One hold. It belongs to the same move as the beat before it, unless it starts a new one.
+pub data Beat { frames: Short, step: Small, vulnerable: Areas, strikes: Areas, starts_move: Bool }
 pub type Beats = List<Beat> where 1 <= it.size <= 5
 pub data Fighter { stance: Areas, beats: Beats }
 
 pub fn Fighter.length(self) -> Int { @beats.sum(beat => Int(beat.frames)) }
 
-fn rects(areas: [Area]) -> List<Rect> {
-  areas.map(a => Rect { left: a.x, bottom: a.y, right: a.x + a.width, top: a.y + a.height })
+// Each move is named for its first beat.
+data Combination { name: Text, beats: List<Beat> }
+
+fn Fighter.moves(self) -> List<Combination> {
+  var moves = List<Combination>()
+  for index, beat in @beats {
+    if index == 0 or beat.starts_move { moves.push(Combination { name: "m{index}", beats: [] }) }
+    moves[moves.size - 1].beats.push(beat)
+  }
+
+  moves
+}
+
+// The `number`th frame of a move that has `count` of them.
+pub data MoveFrame { name: Text, number: Int, count: Int }
+
+pub fn Fighter.move_frame(self, frame: Int) -> MoveFrame? {
+  var frames = List<MoveFrame>()
+  for move in @moves() {
+    count = move.beats.sum(beat => Int(beat.frames))
+    for number in 1..=count { frames.push(MoveFrame { name: move.name, number, count }) }
+  }
+
+  frames.get(frame)
+}
+
+fn rects(areas: [Area], feet: Int = 0, faces_right: Bool = true) -> List<Rect> {
+  areas.map(area => {
+    left = if faces_right { feet + area.x } else { feet - area.x - area.width }
+    Rect { left, bottom: area.y, right: left + area.width, top: area.y + area.height }
+  })
+}
+
+fn Beat.hold(self) -> Hold {
+  pose = Pose { vulnerable: rects(@vulnerable), strikes: rects(@strikes) }
+  Hold { frames: @frames, step: @step, pose }
 }
 
 pub fn Fighter.sequence(self) -> Frozen<Sequence> {
   var sequence = Sequence.new("generated", Stance { name: "stance", vulnerable: rects(@stance) })
-  for beat in @beats {
-    pose = Pose { vulnerable: rects(beat.vulnerable), strikes: rects(beat.strikes) }
-    sequence.play(Move {
-      name: "move",
-      holds: [Hold { frames: beat.frames, step: beat.step, pose }],
-    })
+  for move in @moves() {
+    sequence.play(Move { name: move.name, holds: move.beats.map(beat => beat.hold()) })
   }
 
   Frozen.of(sequence)
@@ -51,21 +83,39 @@ fn squares(areas: [Area], feet: Int, faces_right: Bool) -> Set<(Int, Int)> {
   painted
 }
 
-fn paint(fighter: Fighter, frame: Int, start: Int, faces_right: Bool) -> Painted {
+// Where a fighter's feet are on the floor, and their areas as they were written.
+data Standing { feet: Int, vulnerable: Areas, strikes: Areas }
+
+fn stand(fighter: Fighter, frame: Int, start: Int, faces_right: Bool) -> Standing {
   var feet = start, now = 0
   for beat in fighter.beats {
     if frame < 0 { break }
     feet += if faces_right { beat.step } else { -beat.step }
     now += beat.frames
     if frame < now {
-      return Painted {
-        vulnerable: squares(beat.vulnerable, feet, faces_right),
-        strikes: squares(beat.strikes, feet, faces_right),
-      }
+      return Standing { feet, vulnerable: beat.vulnerable, strikes: beat.strikes }
     }
   }
 
-  Painted { vulnerable: squares(fighter.stance, feet, faces_right), strikes: Set() }
+  Standing { feet, vulnerable: fighter.stance, strikes: [] }
+}
+
+// The rectangles on the shared floor, on the fighter's own `frame`.
+pub fn Fighter.pose(self, frame: Int, start: Int = 0, faces_right: Bool = true) -> Pose {
+  now = stand(self, frame, start, faces_right)
+  Pose {
+    position: now.feet,
+    vulnerable: rects(now.vulnerable, now.feet, faces_right),
+    strikes: rects(now.strikes, now.feet, faces_right),
+  }
+}
+
+fn paint(fighter: Fighter, frame: Int, start: Int, faces_right: Bool) -> Painted {
+  now = stand(fighter, frame, start, faces_right)
+  Painted {
+    vulnerable: squares(now.vulnerable, now.feet, faces_right),
+    strikes: squares(now.strikes, now.feet, faces_right),
+  }
 }
 
 pub fn play_out(left: Fighter, right: Fighter, distance: Int, offset: Int) -> Outcome {

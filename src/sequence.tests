@@ -1,3 +1,5 @@
+import ./model { Fighter }
+
 const body = Rect { left: -10, bottom: 0, right: 10, top: 100 }
 const fist = Rect { left: 10, bottom: 70, right: 40, top: 80 }
 
@@ -39,4 +41,13 @@ test "a pose lasts until the next change" {
   rush = two_lunges()
   expect rush.next_change(-7) == 0 and rush.next_change(0) == 3 and rush.next_change(9) == 10
   expect rush.next_change(10) is none
+}
+
+test "every frame has the model's pose and move" (fighter: Fighter) {
+  sequence = fighter.sequence()
+  expect sequence.length == fighter.length()
+  for frame in -2..fighter.length() + 2 {
+    expect sequence.pose_on(frame) == fighter.pose(frame)
+    expect sequence.move_on(frame)?.name == fighter.move_frame(frame)?.name
+  }
 }
