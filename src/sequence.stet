@@ -38,7 +38,33 @@ pub type Sequence {
   claim every i in 0..@phases.size, j in 0..i { @phases[j].end <= @phases[i].start }
   claim @before.strikes.is_empty() and @after.strikes.is_empty()
 
+  // The fighter waits in the stance at both ends.
+  claim @before.position == 0 and are_advanced(@before.vulnerable, @stance.vulnerable, 0)
+  claim are_advanced(@after.vulnerable, @stance.vulnerable, @after.position)
+
+// Whether these are the written rectangles, in order, each `length` further forward.
+pub spec fn are_advanced(areas: [Rect], written: [Rect], length: Int) -> Bool {
+  areas.size == written.size and every i, area in areas {
+    area.left == written[i].left + length
+      and area.right == written[i].right + length
+      and area.bottom == written[i].bottom
+      and area.top == written[i].top
+  }
+}
+
+pub spec fn is_advanced(pose: Pose, written: Pose, length: Int) -> Bool {
+  pose.position == written.position + length
+    and are_advanced(pose.vulnerable, written.vulnerable, length)
+    and are_advanced(pose.strikes, written.strikes, length)
+}
+
+pub spec fn frames_in(holds: [Hold]) -> Int { holds.sum(hold => hold.frames) }
+
+pub spec fn steps_in(holds: [Hold]) -> Int { holds.sum(hold => hold.step) }
+
 fn Pose.advanced(self, length: Int) -> Pose {
+  claim is_advanced(result, self, length)
+
   Pose {
     position: @position + length,
     vulnerable: @vulnerable.map(area => area.advanced(length)),
@@ -60,14 +86,68 @@ fn Stance.pose_at(self, position: Int) -> Pose {
 }
 
 pub fn Sequence.new(name: Str, stance: Stance) -> Sequence {
+  claim result.name == name and result.stance == stance
+  claim result.length == 0 and result.moves.is_empty() and result.after.position == 0
+
   Sequence { name, stance, before: stance.pose_at(0), after: stance.pose_at(0) }
 }
 
 // Adds a move, which begins when and where the last one ended.
 pub fn Sequence.play(edit self, move: Move) {
+  claim @length == old @length + frames_in(move.holds)
+  claim @after.position == old @after.position + steps_in(move.holds)
+
+  // Each hold lasts for its frames, with its rectangles moved by every step up to its own.
+  claim every i in 0..move.holds.size, frame: Int {
+    if 0 <= frame - old @length - frames_in(move.holds[..i]) < move.holds[i].frames {
+      position = old @after.position + steps_in(move.holds[..i]) + move.holds[i].step
+      is_advanced(pose_of(self, frame), move.holds[i].pose, position)
+    }
+  } by {
+    phase_gives_the_pose(self, (old @phases).size + i, frame)
+  }
+
+  // Nothing that was already there changes.
+  claim every frame: Int {
+    if frame < old @length { pose_of(self, frame) == pose_of(old self, frame) }
+  }
+
+  claim @name == old @name and @stance == old @stance
+  claim @moves == old @moves + [PlayedMove { start: old @length, end: @length, name: move.name }]
+
   start = @length
-  for hold in move.holds { @add_phase(hold) }
+  for at, hold in move.holds {
+    invariant @length == start + frames_in(move.holds[..at])
+    invariant @after.position == old @after.position + steps_in(move.holds[..at])
+    invariant @phases.size == (old @phases).size + at
+    invariant every i, phase in old @phases { @phases[i] == phase }
+    invariant every i in 0..at {
+      lays_out(
+        @phases[(old @phases).size + i],
+        move.holds[i],
+        start + frames_in(move.holds[..i]),
+        old @after.position + steps_in(move.holds[..i]),
+      )
+    }
+
+    @add_phase(hold)
+  }
+
   @moves.push(PlayedMove { start, end: @length, name: move.name })
+}
+
+// Whether the phase is this hold, begun on the frame `start` by a fighter who is at `position`.
+spec fn lays_out(phase: Phase, hold: Hold, start: Int, position: Int) -> Bool {
+  phase.start == start
+    and phase.end == start + hold.frames
+    and is_advanced(phase.pose, hold.pose, position + hold.step)
+}
+
+proof fn phase_gives_the_pose(sequence: Sequence, index: Int, frame: Int) {
+  require 0 <= index < sequence.phases.size
+  claim if sequence.phases[index].start <= frame < sequence.phases[index].end {
+    pose_of(sequence, frame) == sequence.phases[index].pose
+  }
 }
 
 fn Sequence.add_phase(edit self, hold: Hold) {
