@@ -90,6 +90,14 @@ pub fn Band.first(self) -> Int { -@bout.right.length }
 
 pub fn Band.last(self) -> Int { @bout.left.length }
 
+// Neither fighter can be interrupted, or trade, at an offset that the band leaves out.
+pub proof fn nothing_is_interrupted_beyond_the_band(band: Band, offset: Int, verdict: Verdict) {
+  require offset < band.first() or offset > band.last()
+  require verdict is :opening | :trade | :left_interrupts
+
+  claim not is_verdict(band.bout, offset, verdict)
+}
+
 pub fn Band.verdict(self, offset: Int) -> Verdict {
   require @first() <= offset <= @last()
   claim is_verdict(@bout, offset, result)
@@ -97,11 +105,38 @@ pub fn Band.verdict(self, offset: Int) -> Verdict {
   @verdicts[offset - @first()]
 }
 
+// The order of NOTES.md, first to last. It's written apart from `priority`, which it checks.
+spec fn place_in_order(verdict: Verdict) -> Int {
+  match verdict {
+    :opening => 1
+    :trade => 2
+    :left_interrupts => 3
+    :right_hits_stance => 4
+    :left_hits_stance => 5
+    :miss => 6
+  }
+}
+
 // Returns the one verdict to show for these offsets, or none if they're all outside the band.
 pub fn Band.summary(self, first: Int, last: Int) -> Verdict? {
   claim (result == :opening) == any offset in first..=last { is_opening(@bout, offset) }
   claim if result is some(shown) {
     any offset in first..=last { is_verdict(@bout, offset, shown) }
+  }
+
+  // No offset has a verdict that should have been shown instead.
+  claim every offset in first..=last {
+    if @first() <= offset <= @last() {
+      result is some(shown)
+        and place_in_order(shown) <= place_in_order(@verdicts[offset - @first()])
+    }
+  }
+
+  // Whatever the order, a hit is never passed off as a miss.
+  claim if result == :miss {
+    every offset in first..=last {
+      if @first() <= offset <= @last() { is_verdict(@bout, offset, :miss) }
+    }
   }
 
   var shown: Verdict? = none
@@ -113,12 +148,18 @@ pub fn Band.summary(self, first: Int, last: Int) -> Verdict? {
   shown
 }
 
+// The stretches are in order and no two are neighbors, so no run of offsets is counted twice.
+pub spec fn are_apart(stretches: [Stretch]) -> Bool {
+  every i in 0..stretches.size, j in 0..i { stretches[j].last + 1 < stretches[i].first }
+}
+
 pub fn Band.openings(self) -> List<Stretch> {
   claim every offset: Int {
     result.any(stretch => stretch.first <= offset <= stretch.last) == is_opening(@bout, offset)
   }
 
   claim every stretch in result { stretch.first <= stretch.last }
+  claim are_apart(result)
 
   @stretches(:opening)
 }
@@ -130,6 +171,7 @@ spec fn holds(band: Band, offset: Int, verdict: Verdict) -> Bool {
 // Returns the runs of offsets that have this verdict, in order.
 pub fn Band.stretches(self, verdict: Verdict) -> List<Stretch> {
   claim every stretch in result { stretch.first <= stretch.last }
+  claim are_apart(result)
   claim every offset: Int {
     result.any(stretch => stretch.first <= offset <= stretch.last) == holds(self, offset, verdict)
   }
@@ -137,6 +179,7 @@ pub fn Band.stretches(self, verdict: Verdict) -> List<Stretch> {
   var found = List<Stretch>()
   for offset in @first()..@last() + 1 {
     invariant every stretch in found { stretch.first <= stretch.last < offset }
+    invariant are_apart(found)
     invariant every done: Int {
       found.any(stretch => stretch.first <= done <= stretch.last)
         == (done < offset and holds(self, done, verdict))
