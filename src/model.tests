@@ -132,6 +132,16 @@ pub fn play_out(left: Fighter, right: Fighter, distance: Int, offset: Int) -> Ou
   :miss
 }
 
+// The letter that README.md gives this offset.
+pub fn band_letter(left: Fighter, right: Fighter, distance: Int, offset: Int) -> Char {
+  match play_out(left, right, distance, offset) {
+    :miss => '-'
+    :trade(_) => 'T'
+    :left_first(frame) => if offset <= frame < offset + right.length() { 'L' } else { 'l' }
+    :right_first(frame) => if 0 <= frame < left.length() { 'R' } else { 'r' }
+  }
+}
+
 const body = Rect { left: -10, bottom: 0, right: 10, top: 100 }
 
 // Three frames of windup, two of a strike that reaches `reach`, and four of recovery. It starts
@@ -150,5 +160,12 @@ pub fn poke(reach: Int, is_exposed: Bool = true, repeats: Int = 1) -> Frozen<Seq
   stance = Stance { name: "ready", vulnerable: if is_exposed { [body] } else { [] } }
   var sequence = Sequence.new("poke", stance)
   for _ in 0..repeats { sequence.play(move) }
+  Frozen.of(sequence)
+}
+
+// Six frames that can't be hit, from a stance that can.
+pub fn dodge() -> Frozen<Sequence> {
+  var sequence = Sequence.new("dodge", Stance { name: "ready", vulnerable: [body] })
+  sequence.play(Move { name: "duck", holds: [Hold { frames: 6 }] })
   Frozen.of(sequence)
 }

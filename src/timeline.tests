@@ -1,14 +1,19 @@
 import ./bout { Bout }
-import ./model { Fighter, Gap, bout_of, play_out, poke }
+import ./cells { cells_of }
+import ./model { Fighter, Gap, band_letter, bout_of, dodge, play_out, poke }
 
 fn pokes() -> App {
   App.new(Bout { left: poke(60, repeats: 2), right: poke(60, is_exposed: false), distance: 50 })
 }
 
-fn rows(app: App, columns: Int) -> List<Text> {
+fn drawn(app: App, columns: Int) -> Frame {
   var canvas = Frame.new((columns, height))
   draw(edit canvas, app)
-  canvas.text().lines().map(line => "{line.trim_end()}")
+  canvas
+}
+
+fn rows(app: App, columns: Int) -> List<Text> {
+  drawn(app, columns).text().lines().map(line => "{line.trim_end()}")
 }
 
 test "the rulers and the band line up" {
@@ -64,5 +69,60 @@ test "a column is marked as an opening just when the model finds one in it" (
     marks = rows(app, columns)[band_row]
     marked = Set.of(List.filled_by(marks.size, i => i).filter(column => marks[column] == 'R'))
     expect marked == Set.of(openings.map(offset => axis.column_of(offset)))
+  }
+}
+
+// At these widths, a generated bout runs from many frames in a column to several columns a frame.
+const widths = [2, 7, 20, 70]
+
+fn first_held(order: Str, held: [Char]) -> Char? {
+  order.char_list().first_where(mark => held.has(mark))
+}
+
+fn style_in_legend(letter: Char) -> Style {
+  legend().first_where(run => run.text == "{letter}")?.style
+    else panic("{letter} isn't in the legend")
+}
+
+test "the legend explains each letter, and gives it a color of its own" {
+  expect legend().map(run => run.text).join("")
+    == "R opening  T trade  L left interrupts  rl hits a waiting fighter  - no hit"
+  colors = "RTLrl-".char_list().map(letter => style_in_legend(letter).background)
+  expect colors.all(color => color != :usual and colors.count(other => other == color) == 1)
+}
+
+test "a hit on a waiting fighter has the letter of whoever lands, and outranks a miss" {
+  bout = Bout { left: poke(60), right: dodge(), distance: 50 }
+  expect rows(App.new(bout), 22)[band_row] == "lllll-----llllll"
+  expect rows(App.new(bout), 6)[band_row] == "ll-ll"
+  expect rows(App.new(bout.swapped()), 25)[band_row] == "rrrrrr-----rrrrr"
+  expect rows(App.new(bout.swapped()), 7)[band_row] == "rrrrr"
+}
+
+test "every column of the band has the model's letter, in the legend's color" (
+  left: Fighter,
+  right: Fighter,
+  gap: Gap,
+) {
+  app = App.new(bout_of(left, right, gap))
+  var letters = Map<Int, Char>()
+  for offset in -right.length()..=left.length() {
+    letters[offset] = band_letter(left, right, gap, offset)
+  }
+
+  for columns in widths {
+    axis = app.axis(columns)
+    expect letters.all((offset, _) => 0 <= axis.column_of(offset) < columns)
+    for column, cell in cells_of(drawn(app, columns))[band_row] {
+      (first, last) = axis.frames_in(column)
+      held =
+        letters.filter_map((offset, letter) => if first <= offset <= last { letter } else { none })
+      if first_held("RTLrl-", held) is some(letter) {
+        expect cell.mark == if column == axis.column_of(first) { letter } else { ' ' }
+        expect cell.style == style_in_legend(letter)
+      } else {
+        expect cell.mark == ' ' and cell.style == Style {}
+      }
+    }
   }
 }
