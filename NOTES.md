@@ -22,7 +22,7 @@ SPEC.md is silent on these, so each has an answer for now.
 - Findings are for the chosen distance only.
 - The band and the slider run from the offset at which the reply ends as the left sequence starts, to the one at which it starts as that sequence ends. No opening or trade can be further out.
 - In a count, neighboring offsets are one opening or one trade.
-- Where offsets share a column, it shows the first of these that it holds: an opening, a trade, `L`, `r`, `l`, a miss. On a ruler, a strike wins.
+- Where offsets share a column, it shows the first of these that it holds: an opening, a trade, `L`, `r`, `l`, a miss. On a ruler, the order is a strike, a vulnerable frame, one that can't be hit, and then the stance.
 - The picture is stretched to fit and rounds rectangles outward, so two may seem to meet when they don't. Only `X` is a hit. The lists beside it have exact edges, measured from where the left fighter starts, and need 69 columns.
 - Frames are counted from 0 at the left sequence's start. A move's own frames are counted from 1, as in "jab 6/12".
 - A swap negates the offset, and keeps the same poses under a cursor that was moved.

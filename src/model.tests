@@ -142,6 +142,18 @@ pub fn band_letter(left: Fighter, right: Fighter, distance: Int, offset: Int) ->
   }
 }
 
+// The mark that the help gives the fighter's own `frame`.
+pub fn Fighter.ruler_mark(self, frame: Int) -> Char {
+  now = stand(self, frame, 0, true)
+  match (now.strikes.size > 0, now.vulnerable.size > 0, 0 <= frame < @length()) {
+    (true, _, _) => '█'
+    (false, true, true) => '░'
+    (false, false, true) => '─'
+    (false, true, false) => '·'
+    (false, false, false) => ' '
+  }
+}
+
 const body = Rect { left: -10, bottom: 0, right: 10, top: 100 }
 
 // Three frames of windup, two of a strike that reaches `reach`, and four of recovery. It starts

@@ -6,7 +6,7 @@ import ./axis { Axis }
 import ./band { Band, Verdict }
 import ./palette { Side, muted, strike_mark, verdict_mark, verdict_style, vulnerable_mark }
 import ./report
-import ./sequence { Sequence }
+import ./sequence { Sequence, pose_of }
 
 const cursor_row = 0
 const numbers_row = 1
@@ -124,9 +124,20 @@ fn draw_ruler(
   }
 }
 
+spec fn strikes_on(sequence: Sequence, frame: Int) -> Bool {
+  not pose_of(sequence, frame).strikes.is_empty()
+}
+
 fn busiest(sequence: Sequence, first: Int, last: Int) -> Activity {
+  // Zooming out neither hides a strike nor invents one.
+  claim (result is :striking) == any shown in first..=last { strikes_on(sequence, shown) }
+
   var frame = first, most = Activity.guarding
   while frame <= last {
+    invariant frame >= first
+    invariant (most is :striking)
+      == any shown in first..=min(frame - 1, last) { strikes_on(sequence, shown) }
+
     activity = activity_on(sequence, frame)
     if Int(activity) > Int(most) { most = activity }
     frame = sequence.next_change(frame) else break
@@ -136,6 +147,11 @@ fn busiest(sequence: Sequence, first: Int, last: Int) -> Activity {
 }
 
 fn activity_on(sequence: Sequence, frame: Int) -> Activity {
+  claim (result is :striking) == strikes_on(sequence, frame)
+  claim (result is :waiting | :guarding) == not 0 <= frame < sequence.length
+  claim if result is :vulnerable | :waiting { not pose_of(sequence, frame).vulnerable.is_empty() }
+  claim if result is :invulnerable | :guarding { pose_of(sequence, frame).vulnerable.is_empty() }
+
   pose = sequence.pose_on(frame)
   if not pose.strikes.is_empty() { return :striking }
   is_exposed = not pose.vulnerable.is_empty()

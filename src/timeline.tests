@@ -1,6 +1,6 @@
 import ./bout { Bout }
 import ./cells { cells_of }
-import ./model { Fighter, Gap, band_letter, bout_of, dodge, play_out, poke }
+import ./model { Fighter, Gap, Small, band_letter, bout_of, dodge, play_out, poke }
 
 fn pokes() -> App {
   App.new(Bout { left: poke(60, repeats: 2), right: poke(60, is_exposed: false), distance: 50 })
@@ -122,6 +122,34 @@ test "every column of the band has the model's letter, in the legend's color" (
         expect cell.style == style_in_legend(letter)
       } else {
         expect cell.mark == ' ' and cell.style == Style {}
+      }
+    }
+  }
+}
+
+test "the ruler shows the frames that can't be hit" {
+  chart = rows(App.new(Bout { left: poke(60), right: dodge(), distance: 50 }), 22)
+  expect chart[left_ruler_row] == "······░░░██░░░░·······"
+  expect chart[right_ruler_row] == "······──────··········"
+}
+
+test "every column of both rulers has the model's mark" (
+  left: Fighter,
+  right: Fighter,
+  slide: Small,
+  step: Small,
+) {
+  var app = App.new(bout_of(left, right, 4))
+  app.slide(slide)
+  app.move_cursor(step)
+  for columns in widths {
+    axis = app.axis(columns)
+    cells = cells_of(drawn(app, columns))
+    for (row, fighter, start) in [(left_ruler_row, left, 0), (right_ruler_row, right, app.offset)] {
+      for column, cell in cells[row] {
+        (first, last) = axis.frames_in(column)
+        held = List.filled_by(last + 1 - first, i => fighter.ruler_mark(first + i - start))
+        expect cell.mark == first_held("█░─· ", held)
       }
     }
   }
