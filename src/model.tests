@@ -55,8 +55,8 @@ fn Beat.hold(self) -> Hold {
   Hold { frames: @frames, step: @step, pose }
 }
 
-pub fn Fighter.sequence(self) -> Frozen<Sequence> {
-  var sequence = Sequence.new("generated", Stance { name: "stance", vulnerable: rects(@stance) })
+pub fn Fighter.sequence(self, name: Str = "generated") -> Frozen<Sequence> {
+  var sequence = Sequence.new(name, Stance { name: "stance", vulnerable: rects(@stance) })
   for move in @moves() {
     sequence.play(Move { name: move.name, holds: move.beats.map(beat => beat.hold()) })
   }
@@ -139,6 +139,30 @@ pub fn band_letter(left: Fighter, right: Fighter, distance: Int, offset: Int) ->
     :trade(_) => 'T'
     :left_first(frame) => if offset <= frame < offset + right.length() { 'L' } else { 'l' }
     :right_first(frame) => if 0 <= frame < left.length() { 'R' } else { 'r' }
+  }
+}
+
+// The first and last offset of each run that has this letter. It looks past the band's ends.
+pub fn runs_of(letter: Char, left: Fighter, right: Fighter, distance: Int) -> List<(Int, Int)> {
+  offsets = List
+    .filled_by(right.length() + left.length() + 5, i => i - right.length() - 2)
+    .filter(offset => band_letter(left, right, distance, offset) == letter)
+  firsts = offsets.filter(offset => not offsets.has(offset - 1))
+  lasts = offsets.filter(offset => not offsets.has(offset + 1))
+  List.filled_by(firsts.size, i => (firsts[i], lasts[i]))
+}
+
+pub fn counts(left: Fighter, right: Fighter, distance: Int) -> Text {
+  openings: Text = match runs_of('R', left, right, distance).size {
+    0 => "No opening"
+    1 => "1 opening"
+    count => "{count} openings"
+  }
+
+  match runs_of('T', left, right, distance).size {
+    0 => openings
+    1 => "{openings}, 1 trade"
+    count => "{openings}, {count} trades"
   }
 }
 

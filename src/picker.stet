@@ -8,6 +8,8 @@ import ./report
 import ./sequence { Sequence }
 
 type Choice { name: Text, bout: Bout, findings: Text }
+  // A row's findings are about the bout that choosing it starts.
+  claim @findings == findings_for(@bout)
 
 pub type Picker { side: Side, choices: List<Choice>, selected: Size }
 
@@ -18,14 +20,25 @@ const columns = [
   ui.TableColumn { title: "At this distance", width: :fit },
 ]
 
+fn findings_for(bout: Bout) -> Text { report.counts(Band.new(bout)) }
+
 pub fn Picker.new(side: Side, current: Bout, sequences: [Frozen<Sequence>]) -> Picker {
+  // Each row puts its sequence on this side, and keeps the opponent and the distance.
+  claim result.choices.size == sequences.size
+  claim every row, choice in result.choices {
+    choice.name == sequences[row].name
+      and choice.bout.left == (if side is :left { sequences[row] } else { current.left })
+      and choice.bout.right == (if side is :right { sequences[row] } else { current.right })
+      and choice.bout.distance == current.distance
+  }
+
   choices = sequences.map(sequence => {
     bout = match side {
       :left => Bout { ..current, left: sequence }
       :right => Bout { ..current, right: sequence }
     }
 
-    Choice { name: sequence.name, bout, findings: report.counts(Band.new(bout)) }
+    Choice { name: sequence.name, bout, findings: findings_for(bout) }
   })
 
   current_name = if side is :left { current.left.name } else { current.right.name }

@@ -1,6 +1,6 @@
 // The findings, in words.
 import ./app { App }
-import ./band { Band, Stretch }
+import ./band { Band, Stretch, is_opening }
 import ./sequence { Sequence }
 
 pub fn signed(offset: Int) -> Text {
@@ -56,6 +56,8 @@ pub fn openings(band: Band) -> Text {
 }
 
 pub fn counts(band: Band) -> Text {
+  claim result.starts_with("No opening") == every offset: Int { not is_opening(band.bout, offset) }
+
   opening_count = band.openings().size
   trade_count = band.stretches(:trade).size
   text: Text = if opening_count == 0 { "No opening" } else { opening_count.with_noun("opening") }

@@ -126,6 +126,11 @@ test "the picker shows what each choice leaves open" {
   expect has_row(sample_after("1"), "sealed-staff", "No opening")
 }
 
+test "the list of replies counts each one on the right" {
+  expect has_row(sample_after("2"), " jab", "1 opening, 2 trades")
+  expect has_row(sample_after("2"), "unguarded-jab", "No opening")
+}
+
 test "Enter chooses a sequence for one side, and Esc leaves things as they were" {
   sealed = sample_after("1{down}{down}\r")
   expect sealed.contains("Left: sealed-staff") and sealed.contains("Right: jab")

@@ -1,0 +1,51 @@
+import ./model { Fighter, Gap, counts, dodge, poke }
+
+const up = "\x1b[A"
+const down = "\x1b[B"
+
+// Returns the dialog's lines, with no border and one space between words.
+fn lines_of(take picker: Picker) -> List<Text> {
+  var session = ui.Session.new((80, 24))
+  screen = session.render((edit provider) => with ui.View = edit provider { _ = picker.show() })
+  screen.text().lines().map(line => line.replace("│", " ").words().list().join(" "))
+}
+
+fn answer_after(take picker: Picker, keys: Str) -> Answer {
+  var session = ui.Session.new((80, 24)), answer = Answer.undecided
+  session.send_keys(keys)
+  _ = session.render((edit provider) => with ui.View = edit provider {
+    if answer is :undecided { answer = picker.show() }
+  })
+
+  answer
+}
+
+test "each row counts the bout that choosing it would start" (
+  left: Fighter,
+  right: Fighter,
+  spare: Fighter,
+  gap: Gap,
+) {
+  fighters = [left, right, spare]
+  sequences = List.filled_by(fighters.size, row => fighters[row].sequence("row-{row}"))
+  current = Bout { left: sequences[0], right: sequences[1], distance: gap }
+  for side in Side.all {
+    opened = Picker.new(side, current, sequences)
+    lines = lines_of(opened)
+    for row, fighter in fighters {
+      (on_left, on_right) = if side is :left { (fighter, right) } else { (left, fighter) }
+      expect lines.has("row-{row} {counts(on_left, on_right, gap)}")
+
+      :chosen(bout) = answer_after(opened, "{up}{down.repeat(row)}\r") else panic("Enter chooses")
+      expect bout.left == sequences[if side is :left { row } else { 0 }]
+      expect bout.right == sequences[if side is :right { row } else { 1 }]
+      expect bout.distance == gap
+    }
+  }
+}
+
+test "it opens on the fighter who is on that side" {
+  current = Bout { left: poke(60), right: dodge(), distance: 50 }
+  opened = Picker.new(each(Side.all), current, [current.right, current.left])
+  expect answer_after(opened, "\r") == :chosen(current)
+}
