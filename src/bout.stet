@@ -1,6 +1,6 @@
 // Who lands first. Frames are counted from the start of the left sequence, and the right one starts
 // on the frame `offset`.
-import ./geometry { Rect, share }
+import ./geometry { Rect, any_covers, covers, share }
 import ./sequence { Pose, Sequence, pose_of }
 
 // The fighters start `distance` apart, facing each other.
@@ -76,10 +76,27 @@ fn is_hit(attack: Pose, target: Pose, distance: Int) -> Bool {
 // Returns where the strikes land, as the attacker sees it.
 pub fn hit_areas(attack: Pose, target: Pose, distance: Int) -> List<Rect> {
   claim result.is_empty() != hits(attack, target, distance)
+  claim every x: Int, y: Int {
+    any_covers(result, x, y)
+      == (any_covers(attack.strikes, x, y) and any_covers(target.vulnerable, distance - 1 - x, y))
+  }
 
   var found = List<Rect>()
-  for strike in attack.strikes {
-    for area in target.vulnerable {
+  for at, strike in attack.strikes {
+    invariant every x: Int, y: Int {
+      any_covers(found, x, y)
+        == (any_covers(attack.strikes[..at], x, y)
+          and any_covers(target.vulnerable, distance - 1 - x, y))
+    }
+
+    spec earlier = found
+    for tried, area in target.vulnerable {
+      invariant every x: Int, y: Int {
+        any_covers(found, x, y)
+          == (any_covers(earlier, x, y)
+            or covers(strike, x, y) and any_covers(target.vulnerable[..tried], distance - 1 - x, y))
+      }
+
       if strike.contact(area, distance) is some(shared) {
         prove share(strike, area, distance, shared.left, shared.bottom)
         found.push(shared)

@@ -9,6 +9,10 @@ pub spec fn covers(rect: Rect, x: Int, y: Int) -> Bool {
   rect.left <= x < rect.right and rect.bottom <= y < rect.top
 }
 
+pub spec fn any_covers(areas: [Rect], x: Int, y: Int) -> Bool {
+  any area in areas { covers(area, x, y) }
+}
+
 // Whether the areas of two fighters who face each other share the unit square at the first one's
 // (x, y).
 pub spec fn share(own: Rect, other: Rect, distance: Int, x: Int, y: Int) -> Bool {

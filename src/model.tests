@@ -68,7 +68,7 @@ pub fn bout_of(left: Fighter, right: Fighter, distance: Int) -> Bout {
   Bout { left: left.sequence(), right: right.sequence(), distance }
 }
 
-data Painted { vulnerable: Set<(Int, Int)>, strikes: Set<(Int, Int)> }
+pub data Painted { feet: Int, vulnerable: Set<(Int, Int)>, strikes: Set<(Int, Int)> }
 
 fn squares(areas: [Area], feet: Int, faces_right: Bool) -> Set<(Int, Int)> {
   var painted = Set<(Int, Int)>()
@@ -110,9 +110,10 @@ pub fn Fighter.pose(self, frame: Int, start: Int = 0, faces_right: Bool = true) 
   }
 }
 
-fn paint(fighter: Fighter, frame: Int, start: Int, faces_right: Bool) -> Painted {
+pub fn paint(fighter: Fighter, frame: Int, start: Int, faces_right: Bool) -> Painted {
   now = stand(fighter, frame, start, faces_right)
   Painted {
+    feet: now.feet,
     vulnerable: squares(now.vulnerable, now.feet, faces_right),
     strikes: squares(now.strikes, now.feet, faces_right),
   }

@@ -72,8 +72,26 @@ fn Pose.advanced(self, length: Int) -> Pose {
   }
 }
 
+// Whether these are a fighter's own rectangles, in order, as they're seen from `distance` away.
+pub spec fn are_mirrored(areas: [Rect], own: [Rect], distance: Int) -> Bool {
+  areas.size == own.size and every i, area in areas {
+    area.left == distance - own[i].right
+      and area.right == distance - own[i].left
+      and area.bottom == own[i].bottom
+      and area.top == own[i].top
+  }
+}
+
+pub spec fn is_mirrored(pose: Pose, own: Pose, distance: Int) -> Bool {
+  pose.position == distance - own.position
+    and are_mirrored(pose.vulnerable, own.vulnerable, distance)
+    and are_mirrored(pose.strikes, own.strikes, distance)
+}
+
 // Returns the pose as it's seen by an opponent who starts `distance` away.
 pub fn Pose.mirrored(self, distance: Int) -> Pose {
+  claim is_mirrored(result, self, distance)
+
   Pose {
     position: distance - @position,
     vulnerable: @vulnerable.map(area => area.mirrored(distance)),

@@ -2,15 +2,29 @@
 // runs to the right from where that fighter starts.
 import extra/tui { Frame, Style }
 import ./bout { Bout, hit_areas, left_lands, right_lands }
-import ./geometry { Rect }
+import ./geometry { Rect, any_covers }
 import ./palette { Side, hit_mark, hit_style, muted, strike_mark, vulnerable_mark }
-import ./sequence { Pose, Sequence }
+import ./sequence { Pose, Sequence, is_mirrored, pose_of }
 
 pub data Scene { left: Pose, right: Pose, hits: List<Rect> }
+
+spec fn strikes_at(attack: Pose, target: Pose, x: Int, y: Int) -> Bool {
+  any_covers(attack.strikes, x, y) and any_covers(target.vulnerable, x, y)
+}
 
 pub fn Scene.new(bout: Bout, offset: Int, frame: Int) -> Scene {
   claim result.hits.is_empty()
     == (not left_lands(bout, offset, frame) and not right_lands(bout, offset, frame))
+
+  claim result.left == pose_of(bout.left, frame)
+  claim is_mirrored(result.right, pose_of(bout.right, frame - offset), bout.distance)
+
+  // A hit is marked just where a strike in the scene lies on the other fighter's vulnerable area.
+  claim every x: Int, y: Int {
+    any_covers(result.hits, x, y)
+      == (strikes_at(result.left, result.right, x, y)
+        or strikes_at(result.right, result.left, x, y))
+  }
 
   left = bout.left.pose_on(frame)
   right = bout.right.pose_on(frame - offset)

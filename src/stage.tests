@@ -1,4 +1,5 @@
-import ./model { Fighter, Gap, bout_of, play_out, poke }
+import ./cells { Cell, cells_of }
+import ./model { Fighter, Gap, Painted, Small, bout_of, paint, play_out, poke }
 
 fn picture(bout: Bout, offset: Int, frame: Int, size: (Int, Int) = (14, 6)) -> Text {
   var canvas = Frame.new(size)
@@ -38,5 +39,83 @@ test "the first mark is on the model's first hit" (left: Fighter, right: Fighter
     frames = List.filled_by(30, i => i - 4)
     marked = frames.filter(frame => picture(bout, offset, frame, (5, 3)).contains("X"))
     expect marked.first() == play_out(left, right, gap, offset).frame()
+  }
+}
+
+// Everything that either fighter ever covers, with a square on each side of their feet.
+fn room_for(left: Fighter, right: Fighter, gap: Int) -> Rect {
+  var squares = List<(Int, Int)>()
+  for frame in -1..=max(left.length(), right.length()) {
+    for painted in [paint(left, frame, 0, true), paint(right, frame, gap, false)] {
+      squares += painted.vulnerable.keys() + painted.strikes.keys()
+      squares += [(painted.feet - 1, 0), (painted.feet, 0)]
+    }
+  }
+
+  xs = squares.map(square => square.0).sorted()
+  ys = squares.map(square => square.1).sorted()
+  Rect { left: xs[0], bottom: ys[0], right: xs[xs.size - 1] + 1, top: ys[ys.size - 1] + 1 }
+}
+
+// Returns which of `cells` equal parts of a line overlap the `unit`th of `units` equal parts.
+fn parts_under(unit: Int, units: Int, cells: Int) -> List<Int> {
+  List
+    .filled_by(cells, i => i)
+    .filter(i => i * units < (unit + 1) * cells and unit * cells < (i + 1) * units)
+}
+
+type Span = Int where 1 <= it <= 24
+data Grid { columns: Span, rows: Span }
+
+// Returns each cell that any of the squares reaches into, with row 0 at the top.
+fn Grid.touched(self, room: Rect, squares: Set<(Int, Int)>) -> Set<(Int, Int)> {
+  var touched = Set<(Int, Int)>()
+  for (x, y) in squares {
+    for column in parts_under(x - room.left, room.right - room.left, @columns) {
+      for row in parts_under(room.top - 1 - y, room.top - room.bottom, @rows) {
+        touched.add((column, row))
+      }
+    }
+  }
+
+  touched
+}
+
+fn Grid.picture(self, room: Rect, left: Painted, right: Painted) -> List<List<Cell>> {
+  var rows = List.filled(@rows, List.filled(@columns, Cell { mark: ' ', style: Style {} }))
+  for (mark, own, other) in [
+    ('░', left.vulnerable, right.vulnerable),
+    ('█', left.strikes, right.strikes),
+  ] {
+    on_left = @touched(room, own)
+    for (x, y) in on_left { rows[y][x] = Cell { mark, style: Style { color: :cyan } } }
+    for (x, y) in @touched(room, other) {
+      rows[y][x] = Cell {
+        mark,
+        style: Style { color: if on_left.has((x, y)) { :usual } else { :magenta } },
+      }
+    }
+  }
+
+  hits =
+    left.strikes.intersection(right.vulnerable).union(right.strikes.intersection(left.vulnerable))
+  for (x, y) in @touched(room, hits) { rows[y][x] = Cell { mark: 'X', style: hit_style } }
+  rows
+}
+
+test "every cell of the picture is the model's" (
+  left: Fighter,
+  right: Fighter,
+  gap: Gap,
+  offset: Small,
+  grid: Grid,
+) {
+  bout = bout_of(left, right, gap)
+  room = room_for(left, right, gap)
+  for frame in -4..=left.length() {
+    var canvas = Frame.new((grid.columns, grid.rows + 1))
+    draw(edit canvas, bout, Scene.new(bout, offset, frame))
+    expect cells_of(canvas)[..grid.rows]
+      == grid.picture(room, paint(left, frame, 0, true), paint(right, frame - offset, gap, false))
   }
 }
