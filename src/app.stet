@@ -1,5 +1,5 @@
 // What the designer has chosen, and what they can do to it. There are no ports or widgets here.
-import ./axis { Axis, Extent, Zoom }
+import ./axis { Axis, Extent, Zoom, is_on_screen }
 import ./band { Band, Verdict, is_opening }
 import ./bout { Bout, Outcome }
 
@@ -110,6 +110,11 @@ fn App.extent(self, columns: Int) -> Extent {
 }
 
 pub fn App.axis(self, columns: Int) -> Axis {
+  // Zoomed out to the whole chart, no offset of the band is off the screen.
+  claim if @zoom is none and columns >= 4 {
+    every offset in @band.first()..=@band.last() { is_on_screen(result, offset, columns) }
+  }
+
   extent = @extent(columns)
   focus = match @focus {
     :offset => @offset

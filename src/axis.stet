@@ -27,6 +27,8 @@ fn Extent.spare_cells(self, zoom: Zoom) -> Int {
 // Returns the closest zoom that shows every frame. That takes two columns at least, since frames -1
 // and 0 never share a cell.
 pub fn Extent.fitting_zoom(self) -> Zoom {
+  claim if @first <= @last and @columns >= max_cell_columns { @spare_cells(result) >= 0 }
+
   var zoom = Zoom { frames: 1, columns: max_cell_columns }
   while @spare_cells(zoom) < 0 and zoom.frames <= @last - @first { zoom = zoom.farther() }
   zoom
@@ -34,8 +36,19 @@ pub fn Extent.fitting_zoom(self) -> Zoom {
 
 pub type Axis { pub readonly zoom: Zoom, first_cell: Int }
 
+pub spec fn is_on_screen(axis: Axis, frame: Int, columns: Int) -> Bool {
+  0 <= (frame.floor_div(axis.zoom.frames) - axis.first_cell) * axis.zoom.columns < columns
+}
+
 // Centers the frames if they all fit, and otherwise keeps `focus` as near the middle as it can.
 pub fn Axis.new(extent: Extent, zoom: Zoom, focus: Int) -> Axis {
+  claim result.zoom == zoom
+  claim every frame in extent.first..=extent.last {
+    if extent.spare_cells(zoom) >= 0 or frame == focus and extent.columns >= zoom.columns {
+      is_on_screen(result, frame, extent.columns)
+    }
+  }
+
   start = zoom.cell_of(extent.first)
   spare = extent.spare_cells(zoom)
   if spare >= 0 { return Axis { zoom, first_cell: start - spare / 2 } }
@@ -53,6 +66,9 @@ pub fn Axis.frames_in(self, column: Int) -> (Int, Int) {
 pub fn Axis.column_of(self, frame: Int) -> Int {
   // No frame falls between two columns.
   claim @frames_in(result).0 <= frame <= @frames_in(result).1
+  claim every columns: Int {
+    is_on_screen(self, frame, columns) == (0 <= result < columns)
+  }
 
   (@zoom.cell_of(frame) - @first_cell) * @zoom.columns
 }
