@@ -1,7 +1,7 @@
 // What the designer has chosen, and what they can do to it. There are no ports or widgets here.
 import ./axis { Axis, Extent, Zoom, is_on_screen }
 import ./band { Band, Verdict, is_opening }
-import ./bout { Bout, Outcome }
+import ./bout { Bout, Outcome, is_outcome }
 
 // What was moved last, and so is kept on the screen.
 type Focus = offset | cursor
@@ -18,20 +18,37 @@ pub type App {
 }
   claim @band.first() <= @offset <= @band.last()
 
+spec fn is_at_first_opening(app: App) -> Bool {
+  every offset: Int {
+    if is_opening(app.band.bout, offset) {
+      is_opening(app.band.bout, app.offset) and app.offset <= offset
+    }
+  }
+}
+
 // Starts at the first opening, if there is one.
 pub fn App.new(bout: Bout) -> App {
+  claim identical(result.band.bout, bout) and is_at_first_opening(result)
+
   band = Band.new(bout)
   App { band: Frozen.of(band), offset: band.openings().first()?.first else 0 }
 }
 
 pub fn App.bout(self) -> read Bout { @band.bout }
 
-pub fn App.outcome(self) -> Outcome { @bout().outcome(@offset) }
+pub fn App.outcome(self) -> Outcome {
+  claim is_outcome(@band.bout, @offset, result)
+
+  @bout().outcome(@offset)
+}
 
 pub fn App.verdict(self) -> Verdict { @band.verdict(@offset) }
 
 // The cursor stays between the first frame of either sequence and the frame after both have ended.
 pub fn App.cursor(self) -> Int {
+  // Those limits never keep it from the first hit.
+  claim if @parked_cursor is none and @outcome().frame() is some(first) { result == first }
+
   wanted = @parked_cursor else @outcome().frame() else @offset
   wanted.clamp(min(0, @offset), max(@bout().left.length, @offset + @bout().right.length))
 }
@@ -85,6 +102,11 @@ fn App.show_opening(edit self, offset: Int) {
 
 // The fighters can't start closer than on the same spot.
 pub fn App.widen(edit self, length: Int) {
+  // The findings are for the new distance, with the same fighters at the same timing.
+  claim @band.bout.distance == max((old @band).bout.distance + length, 0)
+  claim @band.bout.left == (old @band).bout.left and @band.bout.right == (old @band).bout.right
+  claim @offset == old @offset
+
   @set_bout(Bout { ..@bout(), distance: max(@bout().distance + length, 0) }, @offset)
 }
 
@@ -97,7 +119,11 @@ pub fn App.swap(edit self) {
 }
 
 // Changes the fighters, and starts again at the first opening.
-pub fn App.choose(edit self, bout: Bout) { self = App { ..App.new(bout), zoom: @zoom } }
+pub fn App.choose(edit self, bout: Bout) {
+  claim identical(@band.bout, bout) and is_at_first_opening(self)
+
+  self = App { ..App.new(bout), zoom: @zoom }
+}
 
 fn App.set_bout(edit self, bout: Bout, offset: Int) {
   @band = Frozen.of(Band.new(bout))
