@@ -1,5 +1,6 @@
 // A Session runs the view with no terminal.
-import ./model { poke }
+import ./chart_model { Chart, Press, signed }
+import ./model { Fighter, Gap, bout_of, poke }
 import ./moves_file
 
 const up = "\x1b[A"
@@ -156,4 +157,62 @@ test "after any keys, what's called an opening is a first hit by the right" (cho
     is_open = app.outcome() is :right_first(frame) and app.bout().left.is_playing(frame)
     expect text.contains(": an opening.") == is_open
   }
+}
+
+// On a screen this wide, no line is cut short, and each list of rectangles has a quarter of it.
+const wide = 160
+
+// Returns the lines of the list that begins in this column, between the header and the cursor.
+fn list_from(column: Int, lines: [Text]) -> List<Text> {
+  end = lines[1..].find_where(line => line.contains("frame ")) else panic("no cursor")
+  lines[1..end + 1]
+    .map(line => {
+      var part = ""
+      for at, mark in line.char_list() {
+        if column <= at < column + wide / 4 { part.push_char(mark) }
+      }
+
+      "{part.trim()}"
+    })
+    .filter(part => not part.is_empty())
+}
+
+// A caption's arrow may be on either side of it.
+fn without_arrow(line: Str) -> Text {
+  line.words().filter(word => not ["▼", "▲", "◀", "▶"].has(word)).join(" ")
+}
+
+fn expect_words_of(expected: Chart, screen: Str) {
+  lines = screen.lines().map(line => "{line.trim_end()}")
+  expect lines[0].contains(" distance {expected.distance} ")
+  expect lines.has(expected.outcome_line())
+  expect lines.has(expected.openings_line())
+  expect list_from(0, lines) == expected.left_list()
+  expect list_from(wide * 3 / 4, lines) == expected.right_list()
+  captions = lines.map(line => without_arrow(line))
+  expect captions.has(expected.cursor_caption())
+    and captions.has("offset {signed(expected.offset)}")
+}
+
+type Presses = List<Press> where it.size <= 12
+
+test "after any keys, the findings and both lists are the model's" (
+  one: Fighter,
+  other: Fighter,
+  gap: Gap,
+  keys: Presses,
+) {
+  var screen = Screen { app: App.new(bout_of(one, other, gap)), sequences: [] }
+  var session = ui.Session.new((wide, 24)), expected = Chart.new(one, other, gap)
+  expect_words_of(expected, render(edit session, edit screen).text())
+  for key in keys {
+    session.send_keys(key.bytes)
+    expected.press(key)
+    expect_words_of(expected, render(edit session, edit screen).text())
+  }
+}
+
+test "each list names its own fighter's move and frame under the cursor" {
+  first_line = sample_after("").lines()[2].trim()
+  expect first_line.starts_with("overhead 2/9") and first_line.ends_with("jab 6/12")
 }
