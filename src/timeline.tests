@@ -154,3 +154,33 @@ test "every column of both rulers has the model's mark" (
     }
   }
 }
+
+fn holds_frame(axis: Axis, column: Int, frame: Int) -> Bool {
+  (first, last) = axis.frames_in(column)
+  first <= frame <= last
+}
+
+test "each arrow and number is over its frame" (
+  left: Fighter,
+  right: Fighter,
+  slide: Small,
+  step: Small,
+) {
+  var app = App.new(bout_of(left, right, 4))
+  app.slide(3 * slide)
+  app.move_cursor(3 * step)
+  for columns in widths {
+    axis = app.axis(columns)
+    chart = rows(app, columns)
+    expect chart[cursor_row].char_list().find('▼') is some(above)
+      and holds_frame(axis, above, app.cursor())
+    expect chart[offset_row].char_list().find('▲') is some(below)
+      and holds_frame(axis, below, app.offset)
+    numbers = chart[numbers_row]
+    for column in 0..numbers.size {
+      if numbers[column] != '|' { continue }
+      (label, _) = numbers[column + 1..].cut(' ')
+      expect label.to_int() is some(frame) and holds_frame(axis, column, frame)
+    }
+  }
+}
