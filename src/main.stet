@@ -66,6 +66,11 @@ fn first_bout(library: Library, options: Options) -> Bout {
 }
 
 fn main() -> u8 {
+  // Nothing is charted if the file was refused.
+  claim before run_on_screen(_) {
+    moves_file.parse returned _ and moves_file.parse never failed
+  }
+
   options = cli.read<Options>("sparring") catch e { return cli.report(e) }
   library = load(options.file) catch e {
     return match e {

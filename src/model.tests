@@ -64,6 +64,36 @@ pub fn Fighter.sequence(self, name: Str = "generated") -> Frozen<Sequence> {
   Frozen.of(sequence)
 }
 
+fn area_lines(keyword: Str, areas: [Area]) -> List<Text> {
+  areas.map(area => "  {keyword} {area.x} {area.y} {area.width} {area.height}")
+}
+
+// The fighter as a designer would write it, with `name` before each of its other names.
+pub fn Fighter.file_lines(self, name: Str) -> List<Text> {
+  var lines: List<Text> = ["stance {name}-stance"]
+  lines += area_lines("vulnerable", @stance)
+  for move in @moves() {
+    lines.push("move {name}-{move.name}")
+    for beat in move.beats {
+      lines.push(
+        if beat.step == 0 {
+          "frames {beat.frames}"
+        } else {
+          "frames {beat.frames} step {beat.step}"
+        }
+      )
+      lines += area_lines("strike", beat.strikes) + area_lines("vulnerable", beat.vulnerable)
+    }
+  }
+
+  lines.push("sequence {name} from {name}-stance")
+  for pair in @moves().chunks(2) {
+    lines.push("play {pair.map(move => "{name}-{move.name}").join(" ")}")
+  }
+
+  lines
+}
+
 pub fn bout_of(left: Fighter, right: Fighter, distance: Int) -> Bout {
   Bout { left: left.sequence(), right: right.sequence(), distance }
 }

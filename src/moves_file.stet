@@ -26,6 +26,11 @@ type Reader {
 }
 
 pub fn parse(text: Str) -> Library {
+  // A line that's found to be wrong is never skipped.
+  claim if succeeds {
+    Reader.read_line never failed and Reader.end_block never failed
+  }
+
   var reader = Reader {}
   for index, line in text.trim_prefix("\u{feff}").lines() {
     reader.line = index + 1

@@ -1,3 +1,4 @@
+import ./model { Fighter, Gap }
 import ./sequence { Pose }
 
 const valid = """
@@ -104,4 +105,74 @@ test "any words are read, or refused with one of their lines" (choices: List<u8>
     expect 11 <= mistake.line <= text.lines().size
     return
   }
+}
+
+fn file_of(one: Fighter, other: Fighter, gap: Int) -> List<Text> {
+  between: List<Text> = ["", "distance {gap}# close", "# strike 0 0 1 1"]
+  one.file_lines("one") + between + other.file_lines("other")
+}
+
+test "a written file gives every frame the model's pose and move" (
+  one: Fighter,
+  other: Fighter,
+  gap: Gap,
+) {
+  library = parse(file_of(one, other, gap).join("\n"))
+  expect library.distance == gap and library.sequences.map(each => each.name) == ["one", "other"]
+  for index, fighter in [one, other] {
+    loaded = library.sequences[index]
+    expect loaded.length == fighter.length() and loaded.stance.name == "{loaded.name}-stance"
+    for frame in -1..=fighter.length() {
+      expect loaded.pose_on(frame) == fighter.pose(frame)
+      expect loaded.move_on(frame)?.name
+        == fighter.move_frame(frame).map(move => "{loaded.name}-{move.name}")
+    }
+  }
+}
+
+// Each of these is wrong wherever it stands.
+const bad_lines: List<Text> = [
+  "hurt 0 0 1 1",
+  "Strike 0 0 1 1",
+  "strike 0 0 1",
+  "strike 0 0 1 1 1",
+  "strike 0 0 0 1",
+  "strike 0 y 1 1",
+  "vulnerable 0 0 1 1 1",
+  "vulnerable 0 0 1 0",
+  "vulnerable -2147483649 0 1 1",
+  "frames",
+  "frames 0",
+  "frames 1 2",
+  "frames 1 stop 2",
+  "frames 1 step",
+  "frames 1 step 2 3",
+  "play",
+  "play kick",
+  "play one-m0 kick",
+  "distance 1 2",
+  "stance a b",
+  "move a b",
+  "sequence s to one-stance",
+  "sequence s from one-stance now",
+]
+
+test "one bad line anywhere in a file is refused with its number" (
+  one: Fighter,
+  other: Fighter,
+  place: u8,
+) {
+  lines = file_of(one, other, 5)
+  for at in [Int(place) % lines.size, lines.size] {
+    for bad in bad_lines {
+      var spoiled = copy lines
+      spoiled.insert(at, bad)
+      expect refused_line(spoiled.join("\n")) == at + 1
+    }
+  }
+}
+
+fn refused_line(text: Str) -> Int? {
+  _ = parse(text) catch mistake { return mistake.line }
+  none
 }
