@@ -46,7 +46,8 @@ fn run_on_screen(edit state: Screen) -> ui.Ending {
 
 fn load(file: cli.File?) -> Library {
   named = file else return moves_file.parse(moves_file.sample)
-  moves_file.parse(io.read_text(named.path()))
+  bytes = io.read(named.path())
+  moves_file.parse(moves_file.decode(bytes))
 }
 
 fn find_sequence(library: Library, name: Str) -> Frozen<Sequence> {

@@ -40,9 +40,9 @@ test "it says so if there's no terminal" {
 
 const one_sequence = "stance s\nmove m\nframes 7\nsequence alone from s\nplay m\n"
 
-fn run_with(args: List<Text>, file: Str = one_sequence) -> u8 {
+fn run_with(args: List<Text>, file: [u8] = one_sequence) -> u8 {
   run_as_written()
-  Fs.files["my.moves"] = copy file.bytes
+  Fs.files["my.moves"] = copy file
   Env.arguments = args
   Stdin.after(1s, "q")
   main()
@@ -62,6 +62,18 @@ test "options choose the fighters and the distance" {
 test "a file with a mistake is refused, and nothing is drawn" {
   expect run_with(["my.moves"], one_sequence + "play kick\n") == 1
   expect Log.lines == ["sparring: line 6: there's no move called 'kick' above"]
+  expect Stdout.out.is_empty()
+}
+
+test "a file in another encoding is refused with the line" {
+  latin1_e_acute: List<u8> = [0xe9]
+  expect run_with(["my.moves"], concat([
+    one_sequence,
+    "# café\n# fouett",
+    latin1_e_acute,
+    "\nplay m\n",
+  ])) == 1
+  expect Log.lines == ["sparring: line 7: this isn't UTF-8 text"]
   expect Stdout.out.is_empty()
 }
 

@@ -25,6 +25,14 @@ type Reader {
   sequences: Map<Text, Frozen<Sequence>> = Map(),
 }
 
+// Returns a file's text, or fails with the first line that isn't UTF-8.
+pub fn decode(bytes: [u8]) -> Str {
+  if bytes.utf8() is some(text) { return text }
+  index = bytes.split('\n').list().find_where(line => line.utf8() is none)
+    else panic("a line break is never inside a character")
+  fail Mistake { line: index + 1, message: "this isn't UTF-8 text" }
+}
+
 pub fn parse(text: Str) -> Library {
   // A line that's found to be wrong is never skipped.
   claim if succeeds {
