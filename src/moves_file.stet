@@ -42,6 +42,12 @@ pub fn parse(text: Str) -> Library {
   var reader = Reader {}
   for index, line in text.trim_prefix("\u{feff}").lines() {
     reader.line = index + 1
+
+    // An editor may show a lone CR as a line's end, while a comment would run on past it.
+    if line.trim().has('\r') {
+      fail reader.mistake("a line ends with LF or CR LF, not with CR alone")
+    }
+
     (before_comment, _) = line.cut('#')
     reader.read_line(before_comment.words().list())
   }

@@ -45,6 +45,12 @@ test "a file from a Windows editor reads the same" {
   expect parse(windows).sequences[0].phases == parse(valid).sequences[0].phases
 }
 
+test "a comment can't swallow the line after a lone CR" {
+  expect mistake_after("move m\nframes 1  # quick\rstrike 0 0 1 1")
+    == "12: a line ends with LF or CR LF, not with CR alone"
+  expect mistake_after("play jab  # again\r\r\nplay jab\r") == "nothing"
+}
+
 test "a line of the wrong form is refused" {
   expect mistake_after("hurt 0 0 1 1") == "11: a line can't begin with 'hurt'"
   expect mistake_after("move m\nframes 1\nstrike 0 0 1") == "13: expected strike X Y WIDTH HEIGHT"
