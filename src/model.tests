@@ -1,5 +1,6 @@
 // Small generated fighters, and a slow model of a bout that's written from SPEC.md. The model plays
 // every frame, and paints every area square by square on one floor that both fighters share.
+import random
 import ./bout { Bout, Outcome }
 import ./geometry { Rect }
 import ./sequence { Hold, Move, Pose, Sequence, Stance }
@@ -207,6 +208,27 @@ pub fn Fighter.ruler_mark(self, frame: Int) -> Char {
     (false, true, false) => '·'
     (false, false, false) => ' '
   }
+}
+
+// Generated fighters seldom have more than one opening. From `close_quarters`, these are nearly
+// always in reach of each other, so timing decides.
+pub const close_quarters = 3
+
+pub fn brawler(edit rng: random.Rng) -> Fighter {
+  torso = Area { x: -1, y: 0, width: 2, height: 3 }
+  fist = Area { x: 0, y: 1, width: 4, height: 1 }
+  var beats = List<Beat>()
+  for _ in 0..5 {
+    beats.push(Beat {
+      frames: rng.between(1, 4),
+      step: if rng.chance(0.2) { rng.between(-1, 1) } else { 0 },
+      vulnerable: if rng.chance(0.7) { [torso] } else { [] },
+      strikes: if rng.chance(0.4) { [fist] } else { [] },
+      starts_move: rng.chance(0.5),
+    })
+  }
+
+  Fighter { stance: if rng.chance(0.3) { [torso] } else { [] }, beats }
 }
 
 const body = Rect { left: -10, bottom: 0, right: 10, top: 100 }

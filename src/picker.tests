@@ -1,4 +1,5 @@
-import ./model { Fighter, Gap, counts, dodge, poke }
+import random
+import ./model { Fighter, Gap, brawler, close_quarters, counts, dodge, poke }
 
 const up = "\x1b[A"
 const down = "\x1b[B"
@@ -20,12 +21,7 @@ fn answer_after(take picker: Picker, keys: Str) -> Answer {
   answer
 }
 
-test "each row counts the bout that choosing it would start" (
-  left: Fighter,
-  right: Fighter,
-  spare: Fighter,
-  gap: Gap,
-) {
+fn compare_with_model(left: Fighter, right: Fighter, spare: Fighter, gap: Int) {
   fighters = [left, right, spare]
   sequences = List.filled_by(fighters.size, row => fighters[row].sequence("row-{row}"))
   current = Bout { left: sequences[0], right: sequences[1], distance: gap }
@@ -42,6 +38,20 @@ test "each row counts the bout that choosing it would start" (
       expect bout.distance == gap
     }
   }
+}
+
+test "each row counts the bout that choosing it would start" (
+  left: Fighter,
+  right: Fighter,
+  spare: Fighter,
+  gap: Gap,
+) {
+  compare_with_model(left, right, spare, gap)
+}
+
+test "each row has the model's counts at close quarters" {
+  var rng = random.new(each(0..20))
+  compare_with_model(brawler(edit rng), brawler(edit rng), brawler(edit rng), close_quarters)
 }
 
 test "it opens on the fighter who is on that side" {

@@ -1,6 +1,7 @@
 // A Session runs the view with no terminal.
+import random
 import ./chart_model { Chart, Press, signed }
-import ./model { Fighter, Gap, bout_of, poke }
+import ./model { Fighter, Gap, bout_of, brawler, close_quarters, poke, runs_of }
 import ./moves_file
 
 const up = "\x1b[A"
@@ -64,6 +65,11 @@ test "n and p go around the openings" {
   expect screen_after("nnn").contains("Offset -3: an opening.")
   expect screen_after("p").contains("Offset +14: an opening.")
   expect screen_after("nnp").contains("Offset +5: an opening.")
+}
+
+test "inside an opening, p goes to its start and n to the next" {
+  expect screen_after("nddp").contains("Offset +5: an opening.")
+  expect screen_after("nddn").contains("Offset +14: an opening.")
 }
 
 test "the distance changes the findings, and stops at 0" {
@@ -194,14 +200,7 @@ fn expect_words_of(expected: Chart, screen: Str) {
     and captions.has("offset {signed(expected.offset)}")
 }
 
-type Presses = List<Press> where it.size <= 12
-
-test "after any keys, the findings and both lists are the model's" (
-  one: Fighter,
-  other: Fighter,
-  gap: Gap,
-  keys: Presses,
-) {
+fn compare_with_model(one: Fighter, other: Fighter, gap: Int, keys: [Press]) {
   var screen = Screen { app: App.new(bout_of(one, other, gap)), sequences: [] }
   var session = ui.Session.new((wide, 24)), expected = Chart.new(one, other, gap)
   expect_words_of(expected, render(edit session, edit screen).text())
@@ -210,6 +209,30 @@ test "after any keys, the findings and both lists are the model's" (
     expected.press(key)
     expect_words_of(expected, render(edit session, edit screen).text())
   }
+}
+
+type Presses = List<Press> where it.size <= 12
+
+test "after any keys, the findings and both lists are the model's" (
+  one: Fighter,
+  other: Fighter,
+  gap: Gap,
+  keys: Presses,
+) {
+  compare_with_model(one, other, gap, keys)
+}
+
+test "a long session at close quarters follows the model" {
+  var rng = random.new(1), bouts_with_several_openings = 0
+  for _ in 0..60 {
+    one = brawler(edit rng)
+    other = brawler(edit rng)
+    keys = List.filled_by(50, _ => Press.all[rng.below(Press.all.size)])
+    compare_with_model(one, other, close_quarters, keys)
+    if runs_of('R', one, other, close_quarters).size > 1 { bouts_with_several_openings += 1 }
+  }
+
+  expect bouts_with_several_openings >= 10
 }
 
 test "each list names its own fighter's move and frame under the cursor" {
