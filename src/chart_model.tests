@@ -117,12 +117,19 @@ pub fn Chart.openings_line(self) -> Text {
   line
 }
 
+// Whether each fighter lands under the cursor.
+fn Chart.landings(self) -> (Bool, Bool) {
+  left = paint(@left, @cursor(), 0, true)
+  right = paint(@right, @cursor() - @offset, @distance, false)
+  (left.strikes.has_any(right.vulnerable), right.strikes.has_any(left.vulnerable))
+}
+
+pub fn Chart.has_hit(self) -> Bool { @landings() != (false, false) }
+
 pub fn Chart.cursor_caption(self) -> Text {
   frame = @cursor()
-  left = paint(@left, frame, 0, true)
-  right = paint(@right, frame - @offset, @distance, false)
   var caption = "frame {frame}"
-  match (left.strikes.has_any(right.vulnerable), right.strikes.has_any(left.vulnerable)) {
+  match @landings() {
     (true, true) => caption.add(": both land")
     (true, false) => caption.add(": left lands")
     (false, true) => caption.add(": right lands")

@@ -1,5 +1,5 @@
 import ./cells { Cell, cells_of }
-import ./model { Fighter, Gap, Painted, Small, bout_of, paint, play_out, poke }
+import ./model { Beat, Fighter, Gap, Painted, Small, bout_of, paint, play_out, poke }
 
 fn picture(bout: Bout, offset: Int, frame: Int, size: (Int, Int) = (14, 6)) -> Text {
   var canvas = Frame.new(size)
@@ -18,6 +18,17 @@ test "the fighters face each other, and a hit is marked where it lands" {
     ▶▔▔▔▔▔▔▔▔▔▔▔▔◀
     """
   expect picture(bout.swapped(), -3, 0).lines()[1] == "░X██████████░░"
+}
+
+test "the feet follow each fighter's steps" {
+  lunge = Fighter {
+    stance: [],
+    beats: [Beat { frames: 1, step: 3, vulnerable: [], strikes: [], starts_move: true }],
+  }
+
+  bout = bout_of(lunge, lunge, 12)
+  expect picture(bout, 1, 0).lines()[5] == "▔▔▔▶▔▔▔▔▔▔▔▔▔◀"
+  expect picture(bout, 1, 1).lines()[5] == "▔▔▔▶▔▔▔▔▔▔◀▔▔▔"
 }
 
 test "a miss by one unit isn't marked, though the areas share a cell" {

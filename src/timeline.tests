@@ -35,6 +35,7 @@ test "zoomed out, a column shows any strike or opening that's in it" {
   chart = rows(pokes(), 11)
   expect chart[left_ruler_row] == "···██░█░···" and chart[band_row] == "rrRTRRRr"
   expect chart[left_names_row].is_empty()
+  expect rows(pokes(), 36)[offset_row].contains("offset -3 (2 to a")
 }
 
 test "zoomed in, the chart scrolls with the offset" {
@@ -183,4 +184,11 @@ test "each arrow and number is over its frame" (
       expect label.to_int() is some(frame) and holds_frame(axis, column, frame)
     }
   }
+}
+
+test "each fighter's ruler and moves are in their own color" {
+  cells = cells_of(drawn(pokes(), 40))
+  expect cells[each(left_names_row, left_ruler_row)][12].style.color == :cyan
+  expect cells[each(right_names_row, right_ruler_row)][8].style.color == :magenta
+  expect style_in_legend('L').background == :cyan
 }

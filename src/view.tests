@@ -1,7 +1,8 @@
 // A Session runs the view with no terminal.
 import random
+import ./cells { cells_of }
 import ./chart_model { Chart, Press, signed }
-import ./model { Fighter, Gap, bout_of, brawler, close_quarters, poke, runs_of }
+import ./model { Fighter, Gap, bout_of, brawler, close_quarters, dodge, poke, runs_of }
 import ./moves_file
 
 const up = "\x1b[A"
@@ -94,6 +95,7 @@ test "the chart is drawn at any size" (columns: u8, rows: u8) {
 test "+ and - zoom in and out, and stop" {
   expect screen_after("+") != screen_after("") and screen_after("+-") == screen_after("")
   expect screen_after("++++++") == screen_after("++") and screen_after("++0") == screen_after("")
+  expect screen_after("=") == screen_after("+")
   expect screen_after("---") == screen_after("")
 }
 
@@ -147,6 +149,10 @@ test "Enter chooses a sequence for one side, and Esc leaves things as they were"
   expect sample_after("d2{down}{escape}") == sample_after("d")
 }
 
+test "choosing a fighter starts again at the first opening, and keeps the zoom" {
+  expect sample_after("++D{right}2\r") == sample_after("++")
+}
+
 test "the help opens and closes" {
   expect sample_after("?").contains("Swap the fighters")
   expect sample_after("?{escape}") == sample_after("")
@@ -195,6 +201,7 @@ fn expect_words_of(expected: Chart, screen: Str) {
   expect lines.has(expected.openings_line())
   expect list_from(0, lines) == expected.left_list()
   expect list_from(wide * 3 / 4, lines) == expected.right_list()
+  expect screen.contains("X") == expected.has_hit()
   captions = lines.map(line => without_arrow(line))
   expect captions.has(expected.cursor_caption())
     and captions.has("offset {signed(expected.offset)}")
@@ -238,4 +245,60 @@ test "a long session at close quarters follows the model" {
 test "each list names its own fighter's move and frame under the cursor" {
   first_line = sample_after("").lines()[2].trim()
   expect first_line.starts_with("overhead 2/9") and first_line.ends_with("jab 6/12")
+}
+
+fn first_screen(app: App, columns: Int) -> tui.Frame {
+  var screen = Screen { app, sequences: [] }, session = ui.Session.new((columns, 24))
+  render(edit session, edit screen)
+}
+
+test "the outcome is in the color of whoever lands, unless it's an opening or a trade" {
+  dodging = App.new(Bout { left: poke(60), right: dodge(), distance: 50 })
+  for (start, offset, color) in [
+    (pokes(), -4, tui.Color.magenta),
+    (pokes(), -3, tui.Color.red),
+    (pokes(), 0, tui.Color.yellow),
+    (pokes(), 1, tui.Color.cyan),
+    (dodging, 5, tui.Color.cyan),
+    (dodging, 0, tui.Color.usual),
+  ] {
+    var app = copy start
+    app.slide(offset - app.offset)
+    first_cell = cells_of(first_screen(app, 80))[21][0]
+    expect first_cell.mark == 'O' and first_cell.style.color == color
+  }
+}
+
+test "the lists need 69 columns" {
+  expect first_screen(pokes(), 69).text().contains("poke 1/9")
+  expect not first_screen(pokes(), 68).text().contains("poke 1/9")
+}
+
+test "the sample's first screen" {
+  expect sample_after("").lines().map(line => line.trim_end()).join("\n") == """
+    Left: flowing-staff, 40 frames    distance 150             Right: jab, 12 frames
+
+    overhead 2/9                   ░░░░░        ░░░░                        jab 6/12
+    ░ x 15..65 y 0..145            ░░░░░        ░░░░          █ x 45..110 y 100..120
+    ░ x 25..49 y 145..175         ░░░░░░░░     ░░░░░░░░░       ░ x 110..160 y 0..140
+                                  ░░░░XXXX██████░░░░░░░░     ░ x 111..135 y 140..170
+                                  ░░░░XXXX██████░░░░░░░░
+                                  ░░░░░░░░     ░░░░░░░░░
+                                  ░░░░░░░░     ░░░░░░░░░
+                                  ░░░░░░░░     ░░░░░░░░░
+                                  ░░░░░░░░     ░░░░░░░░░
+                            ▔▔▔▔▔▔▔▔▔▶▔▔▔▔▔▔▔▔▔▔▔▔▔▔◀▔▔▔▔▔▔▔
+                          frame 25: right lands ▼
+             |-10      |0        |10       |20       |30       |40       |50
+                       [thrust      [sweep     [overhead[withd…
+    ···················░░░░░░████░░░░░█████░░░░░░░██████░░░░░░░·····················
+                                           ░░░░░██░░░░░
+                                           [jab
+           -------LLLLLLLLLLLLLLLTLLLLLLLLLRRRRTLLLLLLLL--------
+                                           ▲ offset +20
+    R opening  T trade  L left interrupts  rl hits a waiting fighter  - no hit
+    Offset +20: an opening. Right lands first on frame 25, during overhead.
+    1 opening, 2 trades at this distance. Open: +20 to +23. Trade: +10, +24.
+    ←→ cursor  a d slide  ↑↓ distance  + - zoom  1 2 fighters  ? more  q quit
+    """
 }
