@@ -53,6 +53,13 @@ test "a file's only sequence faces itself" {
   expect Stdout.out.contains("Left: alone") and Stdout.out.contains("Right: alone")
 }
 
+test "by default, the file's first sequence faces its second at the file's distance" {
+  more = "sequence next from s\nplay m\nsequence last from s\nplay m\ndistance 33\n"
+  expect run_with(["my.moves"], one_sequence + more) == 0
+  expect Stdout.out.contains("Left: alone") and Stdout.out.contains("Right: next")
+  expect Stdout.out.contains("distance 33")
+}
+
 test "options choose the fighters and the distance" {
   expect run_with(["--left", "front-kick", "--right", "rising-palm", "--distance", "77"]) == 0
   expect Stdout.out.contains("Left: front-kick") and Stdout.out.contains("Right: rising-palm")

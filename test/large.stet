@@ -38,6 +38,7 @@ const largest_numbers = """
 fn main() {
   driver.play(a_minute_each(), [
     ("", "No opening at this distance."),
+    ("", "Left: long, 3,600 frames"),
     ("D", "Offset +10: nobody lands."),
     ("s", "Offset -10: nobody lands."),
   ])
