@@ -179,7 +179,6 @@ pub fn Band.stretches(self, verdict: Verdict) -> List<Stretch> {
   var found = List<Stretch>()
   for offset in @first()..@last() + 1 {
     invariant every stretch in found { stretch.first <= stretch.last < offset }
-    invariant are_apart(found)
     invariant every done: Int {
       found.any(stretch => stretch.first <= done <= stretch.last)
         == (done < offset and holds(self, done, verdict))

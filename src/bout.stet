@@ -83,6 +83,7 @@ pub fn hit_areas(attack: Pose, target: Pose, distance: Int) -> List<Rect> {
 
   var found = List<Rect>()
   for at, strike in attack.strikes {
+    // What's found is where the strikes so far land.
     invariant every x: Int, y: Int {
       any_covers(found, x, y)
         == (any_covers(attack.strikes[..at], x, y)

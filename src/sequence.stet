@@ -121,8 +121,6 @@ pub fn Sequence.play(edit self, move: Move) {
       position = old @after.position + steps_in(move.holds[..i]) + move.holds[i].step
       is_advanced(pose_of(self, frame), move.holds[i].pose, position)
     }
-  } by {
-    phase_gives_the_pose(self, (old @phases).size + i, frame)
   }
 
   // Nothing that was already there changes.
@@ -135,6 +133,7 @@ pub fn Sequence.play(edit self, move: Move) {
 
   start = @length
   for at, hold in move.holds {
+    // The next hold begins when and where those so far end.
     invariant @length == start + frames_in(move.holds[..at])
     invariant @after.position == old @after.position + steps_in(move.holds[..at])
     invariant @phases.size == (old @phases).size + at
@@ -159,13 +158,6 @@ spec fn lays_out(phase: Phase, hold: Hold, start: Int, position: Int) -> Bool {
   phase.start == start
     and phase.end == start + hold.frames
     and is_advanced(phase.pose, hold.pose, position + hold.step)
-}
-
-proof fn phase_gives_the_pose(sequence: Sequence, index: Int, frame: Int) {
-  require 0 <= index < sequence.phases.size
-  claim if sequence.phases[index].start <= frame < sequence.phases[index].end {
-    pose_of(sequence, frame) == sequence.phases[index].pose
-  }
 }
 
 fn Sequence.add_phase(edit self, hold: Hold) {

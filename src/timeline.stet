@@ -135,6 +135,8 @@ fn busiest(sequence: Sequence, first: Int, last: Int) -> Activity {
   var frame = first, most = Activity.guarding
   while frame <= last {
     invariant frame >= first
+
+    // The frames that were skipped have the pose of the one before them.
     invariant (most is :striking)
       == any shown in first..=min(frame - 1, last) { strikes_on(sequence, shown) }
 
