@@ -69,7 +69,7 @@ fn first_bout(library: Library, options: Options) -> Bout {
 fn main() -> u8 {
   // Nothing is charted if the file was refused.
   claim before run_on_screen(_) {
-    moves_file.parse returned _ and moves_file.parse never failed
+    moves_file.parse returned _ and moves_file.parse never failed and moves_file.decode never failed
   }
 
   options = cli.read<Options>("sparring") catch e { return cli.report(e) }

@@ -36,7 +36,7 @@ pub fn decode(bytes: [u8]) -> Str {
 pub fn parse(text: Str) -> Library {
   // A line that's found to be wrong is never skipped.
   claim if succeeds {
-    Reader.read_line never failed and Reader.end_block never failed
+    Reader.mistake never called and Reader.read_line never failed and Reader.end_block never failed
   }
 
   var reader = Reader {}
@@ -73,6 +73,10 @@ table usage(keyword: Str) -> Str? {
 }
 
 fn Reader.read_line(edit self, words: [Str]) {
+  claim if succeeds {
+    Reader.mistake never called and Reader.end_block never failed
+  }
+
   match words {
     [] => {}
     ["distance", length] => @set_distance(length)

@@ -1,7 +1,7 @@
 // The dialog that chooses a fighter's sequence. It shows what each choice would leave open, so one
 // look compares every reply.
 import extra/term_ui as ui
-import ./band { Band }
+import ./band { Band, is_opening }
 import ./bout { Bout }
 import ./palette { Side, muted }
 import ./report
@@ -20,7 +20,11 @@ const columns = [
   ui.TableColumn { title: "At this distance", width: :fit },
 ]
 
-fn findings_for(bout: Bout) -> Text { report.counts(Band.new(bout)) }
+fn findings_for(bout: Bout) -> Text {
+  claim result.starts_with("No opening") == every offset: Int { not is_opening(bout, offset) }
+
+  report.counts(Band.new(bout))
+}
 
 pub fn Picker.new(side: Side, current: Bout, sequences: [Frozen<Sequence>]) -> Picker {
   // Each row puts its sequence on this side, and keeps the opponent and the distance.
