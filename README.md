@@ -64,13 +64,26 @@ sequence counter from guard
 Names are single words, and are defined above their uses. Frames may have any number of rectangles, and those with no `vulnerable` line can't be hit. Lengths are whole 32-bit numbers in your game's units, and one `frames` line counts up to 65,535. The file is UTF-8, and its lines end with LF or CR LF. A file with a mistake is refused, with the line.
 
 ## What's proved
-For any two loaded sequences, at any distance and offset:
+For any moves, at any distance and offset:
+- Moves are laid end to end as they're given. Each hold keeps its frames and its rectangles, moved forward by all the steps so far, and the fighter waits in the stance before and after.
 - A fighter lands on a frame exactly when one of their striking areas shares some area with one of the other's vulnerable areas on that frame.
 - The outcome is the earliest such frame. It's a trade if both land on it, and a miss only if nobody ever lands.
 - Swapping the fighters mirrors the outcome.
-- Each offset in the band has its true outcome. The list of openings has every offset at which the reply lands first and alone during the left sequence, and no others.
-- Several offsets that are summed up as one count as an opening exactly when one of them is. `n` and `p` go to a real opening if there's any.
+- Each offset in the band has its true outcome, and no opening or trade lies beyond its ends.
+- The list of openings has every offset at which the reply lands first and alone during the left sequence, and no others. It's in order, and neighboring offsets are one opening. The count reads "No opening" exactly when there's none.
+- Several offsets that are summed up as one get the first outcome that any of them has, in the order of the table above. So a sum never hides an opening, or passes off a hit as a miss. Zoomed out to the whole chart, on four columns or more, every offset in the band has a column on the screen.
+- A ruler classes each frame by its rectangles as striking, vulnerable or unable to be hit. Several frames count as striking exactly when one of them is.
+- The scene that the picture is drawn from has both fighters' rectangles for its frame, and its hits cover just the area where a strike lies on the other's vulnerable area.
+- Each row of the `1` and `2` lists stands for the bout with its sequence on that side, and its count reads "No opening" exactly when that bout has none.
+- The band is for the fighters and the distance that it was last given. A new chart starts at its first opening, and going to the next or previous one reaches a real opening if there's any.
+- Once the reader has found a mistake in a file, nothing is charted.
 
-The proofs cover calls that return. Arithmetic is checked for overflow at run time.
+The proofs cover calls that return. Arithmetic is checked for overflow at run time, as is the rule that a rectangle has some area.
 
-Reading the file, laying moves end to end with their steps, the other keys, and all drawing and wording are only tested. The tests compare outcomes, the band's `R` marks and the picture's hit marks with a slow model that paints every frame square by square.
+## What's only tested
+The proofs don't cover turning a file's text into moves or finding its mistakes, and they stop before anything is drawn. Slow models in src/model.tests and src/chart_model.tests check most of the rest, on generated fighters:
+- **Reading a file.** Written files give every frame the model's pose and move, and a bad line put anywhere is refused with its number.
+- **Drawing.** The band's letters, the rulers' marks and every cell of the picture above the floor are compared at several sizes.
+- **Keys and words.** After each of the chart's keys, the outcome, the lists of openings and trades, the cursor and both fighters' lists are the model's. So are the counts in the `1` and `2` lists.
+
+Examples cover the options, exit codes, messages for mistakes, colors, help, the names of moves on the rulers, and how the parts are put together on the screen. Scripts in test/ run the built program on the sample and on the largest inputs.
