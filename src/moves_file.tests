@@ -51,6 +51,12 @@ test "a comment can't swallow the line after a lone CR" {
   expect mistake_after("play jab  # again\r\r\nplay jab\r") == "nothing"
 }
 
+test "a # in a name can't turn the rest of a sequence into a comment" {
+  refusal = "11: a name can't have # in it, so put a space before a comment"
+  expect mistake_after("move cut#1\nframes 1\nsequence s from ready\nplay cut#1 cut#1") == refusal
+  expect mistake_after("play jab#2 jab") == refusal
+}
+
 test "a line of the wrong form is refused" {
   expect mistake_after("hurt 0 0 1 1") == "11: a line can't begin with 'hurt'"
   expect mistake_after("move m\nframes 1\nstrike 0 0 1") == "13: expected strike X Y WIDTH HEIGHT"
