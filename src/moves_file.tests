@@ -142,6 +142,31 @@ test "a written file gives every frame the model's pose and move" (
   }
 }
 
+test "a file is refused if a name can't be kept whole, and is otherwise read in full" {
+  place = each(0..3)
+  for mark in u8('!')..=u8('~') {
+    for odd in ["{Char(mark)}a", "a{Char(mark)}b", "a{Char(mark)}"] {
+      var names: List<Text> = ["ready", "cut", "combo"]
+      names[place] = odd
+      text = """
+        stance {names[0]}
+        move {names[1]}
+        frames 1
+        sequence {names[2]} from {names[0]}
+        play {names[1]} {names[1]}
+        """
+
+      if mark == '#' {
+        expect refused_line(text) == [1, 2, 4][place]
+      } else {
+        loaded = parse(text).sequences[0]
+        expect loaded.stance.name == names[0] and loaded.name == names[2]
+        expect loaded.moves.map(move => move.name) == [names[1], names[1]]
+      }
+    }
+  }
+}
+
 // Each of these is wrong wherever it stands.
 const bad_lines: List<Text> = [
   "hurt 0 0 1 1",
