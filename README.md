@@ -61,7 +61,7 @@ sequence one-two from ready
 sequence counter from guard
   play jab
 ```
-Names are single words, and are defined above their uses. Frames may have any number of rectangles, and those with no `vulnerable` line can't be hit. Lengths are whole 32-bit numbers in your game's units, and one `frames` line counts up to 65,535. The file is UTF-8, and its lines end with LF or CR LF. A file with a mistake is refused, with the line.
+Names are single words, and are defined above their uses. `#` starts a comment, so it can't be in a name or right after one. Frames may have any number of rectangles, and those with no `vulnerable` line can't be hit. Lengths are whole 32-bit numbers in your game's units, and one `frames` line counts up to 65,535. The file is UTF-8, and its lines end with LF or CR LF. A file with a mistake is refused, with the line.
 
 ## What's proved
 For any moves, at any distance and offset:

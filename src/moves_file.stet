@@ -42,14 +42,7 @@ pub fn parse(text: Str) -> Library {
   var reader = Reader {}
   for index, line in text.trim_prefix("\u{feff}").lines() {
     reader.line = index + 1
-
-    // An editor may show a lone CR as a line's end, while a comment would run on past it.
-    if line.trim().has('\r') {
-      fail reader.mistake("a line ends with LF or CR LF, not with CR alone")
-    }
-
-    (before_comment, _) = line.cut('#')
-    reader.read_line(before_comment.words().list())
+    reader.read_line(reader.words_of(line))
   }
 
   reader.end_block()
@@ -59,6 +52,25 @@ pub fn parse(text: Str) -> Library {
 }
 
 fn Reader.mistake(self, message: Str) -> Mistake { Mistake { line: @line, message } }
+
+// Returns the words before any comment, and fails if the comment may hide some that were meant.
+fn Reader.words_of(self, line: Str) -> List<Str> {
+  from line
+
+  // An editor may show a lone CR as a line's end, while a comment would run on past it.
+  if line.trim().has('\r') {
+    fail @mistake("a line ends with LF or CR LF, not with CR alone")
+  }
+
+  (before_comment, comment) = line.cut('#')
+  words = before_comment.words().list()
+  ends_with_name = words is ["stance" | "move" | "sequence" | "play", _, ..]
+  if ends_with_name and comment is not none and before_comment.trim_end() == before_comment {
+    fail @mistake("a name can't have # in it, so put a space before a comment")
+  }
+
+  words
+}
 
 table usage(keyword: Str) -> Str? {
   "distance"   => "distance LENGTH"
