@@ -51,6 +51,11 @@ test "a comment can't swallow the line after a lone CR" {
   expect mistake_after("play jab  # again\r\r\nplay jab\r") == "nothing"
 }
 
+test "a comment can't swallow the line after a Unicode line separator" {
+  expect mistake_after("move m\nframes 1  # quick\u{2028}strike 0 0 1 1")
+    == "12: a line ends with LF or CR LF, not with U+2028"
+}
+
 test "a # in a name can't turn the rest of a sequence into a comment" {
   refusal = "11: a name can't have # in it, so put a space before a comment"
   expect mistake_after("move cut#1\nframes 1\nsequence s from ready\nplay cut#1 cut#1") == refusal
