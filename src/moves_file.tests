@@ -172,6 +172,15 @@ test "a file is refused if a name can't be kept whole, and is otherwise read in 
   }
 }
 
+test "a comment may hold any character but one that Unicode says ends a line" {
+  for code in u32(0)..0x3000 {
+    mark = Char.of(code) else panic("surrogates come later")
+    if mark == '\n' { continue }
+    ends_a_line = code is 0x0b..=0x0d | 0x85 | 0x2028 | 0x2029
+    expect refused_line("{valid}  # again{mark}play jab") == if ends_a_line { 10 } else { none }
+  }
+}
+
 // Each of these is wrong wherever it stands.
 const bad_lines: List<Text> = [
   "hurt 0 0 1 1",
