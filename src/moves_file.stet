@@ -53,13 +53,25 @@ pub fn parse(text: Str) -> Library {
 
 fn Reader.mistake(self, message: Str) -> Mistake { Mistake { line: @line, message } }
 
+// An editor may show one of these as a line's end, while a comment would run on past it.
+table other_line_end(mark: Char) -> Str? {
+  '\r'       => "CR alone"
+  '\u{b}'    => "a vertical tab"
+  '\u{c}'    => "a form feed"
+  '\u{85}'   => "U+0085"
+  '\u{2028}' => "U+2028"
+  '\u{2029}' => "U+2029"
+  else       => none
+}
+
 // Returns the words before any comment, and fails if the comment may hide some that were meant.
 fn Reader.words_of(self, line: Str) -> List<Str> {
   from line
 
-  // An editor may show a lone CR as a line's end, while a comment would run on past it.
-  if line.trim().has('\r') {
-    fail @mistake("a line ends with LF or CR LF, not with CR alone")
+  for mark in line.trim().chars {
+    if other_line_end(mark) is some(ending) {
+      fail @mistake("a line ends with LF or CR LF, not with {ending}")
+    }
   }
 
   (before_comment, comment) = line.cut('#')
