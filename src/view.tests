@@ -153,6 +153,13 @@ test "choosing a fighter starts again at the first opening, and keeps the zoom" 
   expect sample_after("++D{right}2\r") == sample_after("++")
 }
 
+test "a zoom that suited a long sequence doesn't shrink a short one" {
+  var app = App.new(Bout { ..pokes().bout(), left: poke(60, repeats: 200) })
+  app.zoom_in(100)
+  app.choose(pokes().bout())
+  expect screen_after("", app) == screen_after("")
+}
+
 test "the help opens and closes" {
   expect sample_after("?").contains("Swap the fighters")
   expect sample_after("?{escape}") == sample_after("")
