@@ -141,6 +141,11 @@ pub fn App.axis(self, columns: Int) -> Axis {
     every offset in @band.first()..=@band.last() { is_on_screen(result, offset, columns) }
   }
 
+  // Whatever zoom was chosen, and for whichever fighters or screen, no more detail is lost than it
+  // takes to show the whole chart.
+  claim result.zoom.frames <= @extent(columns).fitting_zoom().frames
+  claim result.zoom.columns >= @extent(columns).fitting_zoom().columns
+
   extent = @extent(columns)
   focus = match @focus {
     :offset => @offset
