@@ -27,5 +27,6 @@ SPEC.md is silent on these, so each has an answer for now.
 - Frames are counted from 0 at the left sequence's start. A move's own frames are counted from 1, as in "jab 6/12".
 - A swap negates the offset, and keeps the same poses under a cursor that was moved.
 - The chart starts at the first opening, or at offset 0 if there's none, and does so again when a fighter is chosen.
+- The zoom is kept when the fighters or the terminal's size change, but it's never further out than the whole chart.
 - By default the file's first sequence faces its second, or itself if it's the only one. The distance can't go below 0.
 - The exit code is 1 for a bad file or no terminal, 2 for a bad option or sequence name, and 130 after Ctrl-C.

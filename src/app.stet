@@ -152,7 +152,8 @@ pub fn App.axis(self, columns: Int) -> Axis {
     :cursor => @cursor()
   }
 
-  Axis.new(extent, @zoom else extent.fitting_zoom(), focus)
+  fitting = extent.fitting_zoom()
+  Axis.new(extent, (@zoom else fitting).no_farther_than(fitting), focus)
 }
 
 pub fn App.zoom_in(edit self, columns: Int) { @zoom = @axis(columns).zoom.closer() }

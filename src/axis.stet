@@ -15,6 +15,10 @@ pub fn Zoom.farther(self) -> Zoom {
   Zoom { frames: @frames * 2, columns: 1 }
 }
 
+pub fn Zoom.no_farther_than(self, limit: Zoom) -> Zoom {
+  Zoom { frames: min(@frames, limit.frames), columns: max(@columns, limit.columns) }
+}
+
 fn Zoom.cell_of(self, frame: Int) -> Int { frame.floor_div(@frames) }
 
 // The frames that there are to show, including `last`, and the screen's width.
