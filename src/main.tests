@@ -11,6 +11,14 @@ with Env = FakeEnv.new(),
   Stdout, Console = FakeStdout.new(),
   Terminal = FakeTerminal.new()
 
+// The keys arrive together, as they do over a slow link or while the program is busy.
+fn quits_after(keys: Str) -> Bool {
+  run_as_written()
+  Stdin.after(1s, keys)
+  Stdin.after(9s, "\x03")
+  main() == 0
+}
+
 test "q quits, and the terminal is put back" {
   // If the q were lost, the program would rightly keep running.
   run_as_written()
@@ -19,6 +27,8 @@ test "q quits, and the terminal is put back" {
   expect main() == 0 and Terminal.mode is :normal
   expect Stdout.out.contains("flowing-staff")
 }
+
+test "a key right after Esc isn't lost, and nor is the Esc" { expect quits_after("?\x1bq") }
 
 test "Ctrl-C isn't a success" {
   run_as_written()
