@@ -2,6 +2,7 @@
 import sockets { FakeSignals }
 import system { FakeDisk, FakeEnv, FakeLog, FakeStdin, FakeStdout }
 import unix { FakeTerminal }
+import ./chart_model { Press }
 
 with Env = FakeEnv.new(),
   Fs, Disk, FileInfo, FileControl = FakeDisk.new(),
@@ -29,6 +30,13 @@ test "q quits, and the terminal is put back" {
 }
 
 test "a key right after Esc isn't lost, and nor is the Esc" { expect quits_after("?\x1bq") }
+
+test "typed ahead, each way to close a dialog works before any of the chart's keys" {
+  dialog = each("1\x1b", "1q", "1\r", "2\x1b", "?\x1b", "?q", "??")
+  expect quits_after("{dialog}{each(Press.all).bytes}q")
+}
+
+test "q in a dialog closes only the dialog" { expect not quits_after(each("1q", "2q", "?q")) }
 
 test "Ctrl-C isn't a success" {
   run_as_written()
