@@ -110,6 +110,11 @@ test "a frame after the first hit says so" {
   expect screen_after(right.repeat(3)).contains("frame 3: left lands (after first hit)")
 }
 
+test "the cursor's caption is whole in the middle of an 80-column screen" {
+  screen = sample_after("2{down.repeat(4)}\rDdddddd{far_right}{right.repeat(5)}")
+  expect screen.contains("frame 21: right lands") and screen.contains("(after first hit)")
+}
+
 test "the cursor stops at either end, and comes straight back" {
   expect screen_after(left.repeat(9) + right).contains("frame -2\n")
   expect screen_after(far_right.repeat(4) + left).contains("frame 17 (after first hit)")
