@@ -186,6 +186,26 @@ test "each arrow and number is over its frame" (
   }
 }
 
+test "on 80 columns or more, both captions are whole wherever their arrows are" {
+  columns = each(80, 81)
+  var app =
+    App.new(Bout { left: poke(20, repeats: each(3, 60, 240)), right: poke(60), distance: 50 })
+  app.slide(-app.offset)
+  while app.offset < app.band.last() {
+    app.slide(1)
+    app.move_cursor(app.offset + 4 - app.cursor())
+    chart = rows(app, columns)
+    axis = app.axis(columns)
+    expect chart[cursor_row].words().filter(word => word != "▼").join(" ")
+      == "frame {app.offset + 4}: right lands (after first hit)"
+    expect chart[cursor_row].char_list().find('▼') == axis.column_of(app.offset + 4)
+
+    scale: Text = if axis.zoom.frames > 1 { " ({axis.zoom.frames} to a column)" } else { "" }
+    expect chart[offset_row].words().filter(word => word != "▲").join(" ")
+      == "offset +{app.offset}{scale}"
+  }
+}
+
 test "each fighter's ruler and moves are in their own color" {
   cells = cells_of(drawn(pokes(), 40))
   expect cells[each(left_names_row, left_ruler_row)][12].style.color == :cyan
