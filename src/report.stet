@@ -31,7 +31,6 @@ fn first_hit(frame: Int, target: Sequence, target_frame: Int) -> Text {
   "lands first on frame {frame}, {timing}."
 }
 
-// Both sequences play on after the first hit, though a game would cut one short.
 pub fn cursor(app: App) -> Text {
   frame = app.cursor()
   landing: Str = match app.bout().landings(app.offset, frame) {
@@ -41,8 +40,13 @@ pub fn cursor(app: App) -> Text {
     (false, false) => ""
   }
 
-  is_late = app.outcome().frame() is some(first) and first < frame
-  "frame {frame}{landing}{if is_late { " (after first hit)" } else { "" }}"
+  "frame {frame}{landing}"
+}
+
+// Both sequences play on after the first hit, though a game would cut one short.
+pub fn cursor_note(app: App) -> Text {
+  is_late = app.outcome().frame() is some(first) and first < app.cursor()
+  if is_late { " (after first hit)" } else { "" }
 }
 
 // The counts come first, since a narrow screen cuts the lists short.

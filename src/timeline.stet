@@ -41,13 +41,13 @@ pub fn draw(edit canvas: Frame, app: App) {
   draw_names(edit canvas, right_names_row, axis, :right, bout.right, app.offset)
   draw_cursor(edit canvas, axis, app)
   draw_band(edit canvas, axis, app.band)
-  point(edit canvas, offset_row, axis.column_of(app.offset), "▲", offset_caption(app, axis))
+  draw_offset(edit canvas, axis, app.offset)
 }
 
 // The cursor's line keeps the rulers' marks, so that it doesn't hide the frame that it's on.
 fn draw_cursor(edit canvas: Frame, axis: Axis, app: App) {
   column = axis.column_of(app.cursor())
-  point(edit canvas, cursor_row, column, "▼", report.cursor(app))
+  point(edit canvas, cursor_row, column, "▼", report.cursor(app), report.cursor_note(app))
 
   (first, last) = axis.frames_in(column)
   left = busiest(app.bout().left, first, last)
@@ -57,19 +57,25 @@ fn draw_cursor(edit canvas: Frame, axis: Axis, app: App) {
   canvas.put(column, right_ruler_row, right.mark, style)
 }
 
-fn offset_caption(app: App, axis: Axis) -> Text {
-  caption = "offset {report.signed(app.offset)}"
-  if axis.zoom.frames == 1 { caption } else { "{caption} ({axis.zoom.frames} to a column)" }
+fn draw_offset(edit canvas: Frame, axis: Axis, offset: Int) {
+  note: Text = if axis.zoom.frames == 1 { "" } else { " ({axis.zoom.frames} to a column)" }
+  subject = "offset {report.signed(offset)}"
+  point(edit canvas, offset_row, axis.column_of(offset), "▲", subject, note)
 }
 
-// Puts an arrow in a column, with its caption on whichever side has more room.
-fn point(edit canvas: Frame, row: Int, column: Int, arrow: Str, caption: Str) {
+// Puts an arrow in a column, with its caption on whichever side has more room. If that isn't
+// enough, the arrow goes between the caption's subject and its note.
+fn point(edit canvas: Frame, row: Int, column: Int, arrow: Str, subject: Str, note: Str) {
   style = Style { bold: true }
+  caption = subject + note
   if column < 0 { return canvas.put(0, row, "◀ {caption} ", style) }
   width = tui.display_width(caption)
-  if column >= canvas.columns {
+  room_after = canvas.columns - 1 - column
+  if room_after < 0 {
     canvas.put(canvas.columns - width - 3, row, " {caption} ▶", style)
-  } else if column <= canvas.columns / 2 {
+  } else if width >= max(column, room_after) and tui.display_width(subject) < column {
+    canvas.put(column - tui.display_width(subject) - 1, row, "{subject} {arrow}{note}", style)
+  } else if column <= room_after {
     canvas.put(column, row, "{arrow} {caption} ", style)
   } else {
     canvas.put(column - width - 2, row, " {caption} {arrow}", style)

@@ -35,7 +35,7 @@ test "zoomed out, a column shows any strike or opening that's in it" {
   chart = rows(pokes(), 11)
   expect chart[left_ruler_row] == "···██░█░···" and chart[band_row] == "rrRTRRRr"
   expect chart[left_names_row].is_empty()
-  expect rows(pokes(), 36)[offset_row].contains("offset -3 (2 to a")
+  expect rows(pokes(), 36)[offset_row] == " offset -3 ▲ (2 to a column)"
 }
 
 test "zoomed in, the chart scrolls with the offset" {
