@@ -1,5 +1,5 @@
 import ./cells { Cell, cells_of }
-import ./model { Beat, Fighter, Gap, Painted, Small, bout_of, paint, play_out, poke }
+import ./model { Area, Beat, Fighter, Gap, Painted, Small, bout_of, paint, play_out, poke }
 
 fn picture(bout: Bout, offset: Int, frame: Int, size: (Int, Int) = (14, 6)) -> Text {
   var canvas = Frame.new(size)
@@ -29,6 +29,23 @@ test "the feet follow each fighter's steps" {
   bout = bout_of(lunge, lunge, 12)
   expect picture(bout, 1, 0).lines()[5] == "▔▔▔▶▔▔▔▔▔▔▔▔▔◀"
   expect picture(bout, 1, 1).lines()[5] == "▔▔▔▶▔▔▔▔▔▔◀▔▔▔"
+}
+
+test "a strike that goes into the floor doesn't lift the fighters off it" {
+  body = Area { x: -1, y: 0, width: 2, height: 3 }
+  slam = Area { x: 2, y: -2, width: 2, height: 3 }
+  fighter = Fighter {
+    stance: [body],
+    beats: [Beat { frames: 1, step: 0, vulnerable: [body], strikes: [slam], starts_move: true }],
+  }
+
+  expect picture(bout_of(fighter, fighter, 12), 1, 0).trim_end() == """
+    ░░          ░░
+    ░░          ░░
+    ░░ ██       ░░
+    ▶▔▔▔▔▔▔▔▔▔▔▔▔◀
+       ██
+    """
 }
 
 test "a miss by one unit isn't marked, though the areas share a cell" {
