@@ -128,6 +128,15 @@ fn Grid.picture(self, room: Rect, left: Painted, right: Painted) -> List<List<Ce
   hits =
     left.strikes.intersection(right.vulnerable).union(right.strikes.intersection(left.vulnerable))
   for (x, y) in @touched(room, hits) { rows[y][x] = Cell { mark: 'X', style: hit_style } }
+
+  // The floor is right below the squares that stand on it, with each mark behind a fighter's feet.
+  left_heel = @touched(room, Set.of([(left.feet - 1, 0)])).keys().sorted()
+  right_heel = @touched(room, Set.of([(right.feet, 0)])).keys().sorted()
+  (right_column, lowest_row) = right_heel[right_heel.size - 1]
+  var floor = List.filled(@columns, Cell { mark: '▔', style: muted })
+  floor[left_heel[0].0] = Cell { mark: '▶', style: Style { color: :cyan } }
+  floor[right_column] = Cell { mark: '◀', style: Style { color: :magenta } }
+  rows.insert(lowest_row + 1, floor)
   rows
 }
 
@@ -143,7 +152,7 @@ test "every cell of the picture is the model's" (
   for frame in -4..=left.length() {
     var canvas = Frame.new((grid.columns, grid.rows + 1))
     draw(edit canvas, bout, Scene.new(bout, offset, frame))
-    expect cells_of(canvas)[..grid.rows]
+    expect cells_of(canvas)
       == grid.picture(room, paint(left, frame, 0, true), paint(right, frame - offset, gap, false))
   }
 }
