@@ -83,7 +83,7 @@ The proofs cover calls that return. Arithmetic is checked for overflow at run ti
 ## What's only tested
 The proofs don't cover turning a file's text into moves or finding its mistakes, and they stop before anything is drawn. Slow models in src/model.tests and src/chart_model.tests check most of the rest, on generated fighters:
 - **Reading a file.** Written files give every frame the model's pose and move, and a bad line put anywhere is refused with its number.
-- **Drawing.** The band's letters, the rulers' marks and every cell of the picture above the floor are compared at several sizes.
+- **Drawing.** The band's letters, the rulers' marks and every cell of the picture are compared at several sizes.
 - **Keys and words.** After each of the chart's keys, the outcome, the lists of openings and trades, the cursor and both fighters' lists are the model's. So are the counts in the `1` and `2` lists.
 
 Examples cover the options, exit codes, messages for mistakes, colors, help, the names of moves on the rulers, and how the parts are put together on the screen. Scripts in test/ run the built program on the sample and on the largest inputs.

@@ -54,7 +54,8 @@ fn feet(pose: Pose) -> Rect {
   Rect { left: pose.position - 1, bottom: 0, right: pose.position + 1, top: 1 }
 }
 
-// Stretches `room` over a grid of cells, whose row 0 is at the bottom.
+// Stretches `room` over a grid of cells, whose row 0 is at the bottom. The floor's line isn't part
+// of the grid, and is drawn between its rows so that it hides nothing.
 type Camera { room: Rect, columns: Int, rows: Int }
 
 // Returns the cells that an area touches, so that a thin one is never lost. Two areas that are
@@ -70,9 +71,15 @@ fn Camera.cells(self, area: Rect) -> Rect {
   }
 }
 
+// Returns the row of the canvas that's just under the fighters' feet.
+fn Camera.floor_row(self) -> Int { @rows - @cells(feet(Pose {})).bottom }
+
 fn Camera.fill(self, edit canvas: Frame, cells: Rect, mark: Str, style: Style) {
   line = mark.repeat(cells.right - cells.left)
-  for row in cells.bottom..cells.top { canvas.put(cells.left, @rows - 1 - row, line, style) }
+  floor_row = @floor_row()
+  for row in @rows - cells.top..@rows - cells.bottom {
+    canvas.put(cells.left, if row < floor_row { row } else { row + 1 }, line, style)
+  }
 }
 
 // A cell that both fighters are in has neither's color.
@@ -95,10 +102,9 @@ fn Camera.fill_both(self, edit canvas: Frame, left: [Rect], right: [Rect], mark:
 }
 
 pub fn draw(edit canvas: Frame, bout: Bout, scene: Scene) {
-  floor_row = canvas.rows - 1
-  if floor_row < 1 or canvas.columns < 1 { return }
+  if canvas.rows < 2 or canvas.columns < 1 { return }
   room = reach(bout.left).union(reach(bout.right).mirrored(bout.distance))
-  camera = Camera { room, columns: canvas.columns, rows: floor_row }
+  camera = Camera { room, columns: canvas.columns, rows: canvas.rows - 1 }
 
   camera.fill_both(edit canvas, scene.left.vulnerable, scene.right.vulnerable, vulnerable_mark)
   camera.fill_both(edit canvas, scene.left.strikes, scene.right.strikes, strike_mark)
@@ -106,6 +112,7 @@ pub fn draw(edit canvas: Frame, bout: Bout, scene: Scene) {
     camera.fill(edit canvas, camera.cells(area), hit_mark, hit_style)
   }
 
+  floor_row = camera.floor_row()
   canvas.put(0, floor_row, "▔".repeat(canvas.columns), muted)
   canvas.put(camera.cells(feet(scene.left)).left, floor_row, "▶", Style { color: Side.left.color })
   right_feet = camera.cells(feet(scene.right)).right - 1

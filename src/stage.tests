@@ -45,6 +45,7 @@ test "a strike that goes into the floor doesn't lift the fighters off it" {
     ░░ ██       ░░
     ▶▔▔▔▔▔▔▔▔▔▔▔▔◀
        ██
+       ██
     """
 }
 
