@@ -59,3 +59,12 @@ test "it opens on the fighter who is on that side" {
   opened = Picker.new(each(Side.all), current, [current.right, current.left])
   expect answer_after(opened, "\r") == :chosen(current)
 }
+
+test "long names that differ at the end can be told apart" {
+  var rng = random.new(1)
+  fighter = brawler(edit rng)
+  sequences = [1, 2].map(n => fighter.sequence("monk_staff_flowing_combo_heavy_variant_0{n}"))
+  current = Bout { left: sequences[0], right: sequences[1], distance: 100 }
+  expect lines_of(Picker.new(:left, current, sequences))
+    .has("monk_staff_flowing_combo_heavy_variant_02 No opening")
+}
