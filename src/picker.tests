@@ -1,12 +1,14 @@
 import random
+import extra/tui
 import ./model { Fighter, Gap, brawler, close_quarters, counts, dodge, poke }
 
 const up = "\x1b[A"
 const down = "\x1b[B"
 
 // Returns the dialog's lines, with no border and one space between words.
-fn lines_of(take picker: Picker) -> List<Text> {
-  var session = ui.Session.new((80, 24))
+fn lines_of(take picker: Picker, keys: Str = "", width: Int = 80) -> List<Text> {
+  var session = ui.Session.new((width, 24))
+  session.send_keys(keys)
   screen = session.render((edit provider) => with ui.View = edit provider { _ = picker.show() })
   screen.text().lines().map(line => line.replace("│", " ").words().list().join(" "))
 }
@@ -67,4 +69,24 @@ test "long names that differ at the end can be told apart" {
   current = Bout { left: sequences[0], right: sequences[1], distance: 100 }
   expect lines_of(Picker.new(:left, current, sequences))
     .has("monk_staff_flowing_combo_heavy_variant_02 No opening")
+}
+
+test "every row can be chosen, and shows its counts and any name that there's room for" {
+  var rng = random.new(each(0..2))
+  width = each(80, 160)
+  stem = each("n", "蹴").repeat(each(1, 22, 44, 120))
+  fighters = List.filled_by(20, _ => brawler(edit rng))
+  sequences = List.filled_by(fighters.size, row => fighters[row].sequence("{stem}{row}"))
+  current = Bout { left: sequences[0], right: sequences[0], distance: close_quarters }
+  opened = Picker.new(:right, current, sequences)
+
+  // The counts and the dialog's border take up to 33 columns.
+  has_room = tui.display_width("{stem}19") + 33 <= width
+  for row, fighter in fighters {
+    findings = counts(fighters[0], fighter, close_quarters)
+    expected: Text = if has_room { "{stem}{row} {findings}" } else { "… {findings}" }
+    expect lines_of(opened, down.repeat(row), width).any(line => line.contains(expected))
+    expect answer_after(opened, "{down.repeat(row)}\r")
+      == :chosen(Bout { ..current, right: sequences[row] })
+  }
 }
