@@ -1,6 +1,7 @@
 // The dialog that chooses a fighter's sequence. It shows what each choice would leave open, so one
 // look compares every reply.
 import extra/term_ui as ui
+import extra/tui
 import ./band { Band, is_opening }
 import ./bout { Bout }
 import ./palette { Side, muted }
@@ -14,6 +15,11 @@ type Choice { name: Text, bout: Bout, findings: Text }
 pub type Picker { side: Side, choices: List<Choice>, selected: Size }
 
 pub type Answer = undecided | canceled | chosen(Bout)
+
+const min_width = 60
+
+// The border, the padding, the gap between the columns and the scrollbar.
+const trim_width = 7
 
 const columns = [
   ui.TableColumn { title: "Sequence" },
@@ -51,9 +57,20 @@ pub fn Picker.new(side: Side, current: Bout, sequences: [Frozen<Sequence>]) -> P
   Picker { side, choices, selected }
 }
 
+// Fits every name, since two may differ only at the end. A narrower screen cuts the names short.
+fn Picker.width(self) -> Int {
+  var names = 0, findings = columns[1].title.size
+  for choice in @choices {
+    names = max(names, tui.display_width(choice.name))
+    findings = max(findings, choice.findings.size)
+  }
+
+  max(min_width, names + findings + trim_width)
+}
+
 pub fn Picker.show(edit self) -> Answer {
   var answer = Answer.undecided
-  ui.dialog("picker", "{@side.title} fighter", width: :fixed(60), () => {
+  ui.dialog("picker", "{@side.title} fighter", width: :fixed(@width()), () => {
     @selected = ui.table_list(
       "choices",
       columns,
