@@ -54,12 +54,20 @@ fn load(file: cli.File?) -> Library {
 }
 
 fn find_sequence(library: Library, name: Str) -> Frozen<Sequence> {
+  claim succeeds == library.sequences.any(each => each.name == name)
+  claim if succeeds { result.name == name and library.sequences.has(result) }
+
   library.sequences.first_where(each => each.name == name)
     else fail UnknownSequence { name, known: library.sequences.map(each => each.name) }
 }
 
 // If the file has only one sequence, it faces itself.
 fn first_bout(library: Library, options: Options) -> Bout {
+  // Nobody is shown the findings for another fighter or distance than they asked for.
+  claim if succeeds and options.left is some(name) { result.left.name == name }
+  claim if succeeds and options.right is some(name) { result.right.name == name }
+  claim if succeeds and options.distance is some(distance) { result.distance == distance }
+
   first = library.sequences[0]
   second = library.sequences.get(1) else first
   Bout {

@@ -84,6 +84,24 @@ test "options choose the fighters and the distance" {
   expect Stdout.out.contains("distance 77")
 }
 
+test "a distance of 0 is used, and not taken as left out" {
+  expect run_with(["--distance", "0"]) == 0 and Stdout.out.contains("distance 0")
+}
+
+test "part of a name doesn't choose a sequence" {
+  expect run_with([each("--left", "--right"), each("flowing", "staff", "JAB", "")]) == 2
+}
+
+test "the lists offer the sequences that aren't in the first bout" {
+  run_as_written()
+  Stdin.after(1s, each("1", "2"))
+  Stdin.after(2s, "qq")
+  expect main() == 0
+  for name in ["sealed-staff", "front-kick", "rising-palm", "unguarded-jab"] {
+    expect Stdout.out.contains(name)
+  }
+}
+
 test "a file with a mistake is refused, and nothing is drawn" {
   expect run_with(["my.moves"], one_sequence + "play kick\n") == 1
   expect Log.lines == ["sparring: line 6: there's no move called 'kick' above"]
