@@ -8,6 +8,9 @@ pub fn signed(offset: Int) -> Text {
 }
 
 pub fn outcome(app: App) -> Text {
+  claim result.starts_with("Offset {signed(app.offset)}: an opening.")
+    == is_opening(app.band.bout, app.offset)
+
   bout = app.bout()
   finding: Text = match app.outcome() {
     :miss => "nobody lands."
@@ -51,6 +54,8 @@ pub fn cursor_note(app: App) -> Text {
 
 // The counts come first, since a narrow screen cuts the lists short.
 pub fn openings(band: Band) -> Text {
+  claim result.starts_with("No opening") == every offset: Int { not is_opening(band.bout, offset) }
+
   found = band.openings()
   trades = band.stretches(:trade)
   var text = "{counts(band)} at this distance."
