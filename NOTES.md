@@ -26,6 +26,7 @@ SPEC.md is silent on these, so each has an answer for now.
 - The picture is stretched to fit and rounds rectangles outward, so two may seem to meet when they don't. Only `X` is a hit. The lists beside it have exact edges, measured from where the left fighter starts, and need 69 columns.
 - Frames are counted from 0 at the left sequence's start. A move's own frames are counted from 1, as in "jab 6/12".
 - A swap negates the offset, and keeps the same poses under a cursor that was moved.
+- The cursor stays within the bout. One that a slide has pushed goes back to its frame when there's room again, unless it was moved or the fighters were swapped in between.
 - The chart starts at the first opening, or at offset 0 if there's none, and does so again when a fighter is chosen.
 - The zoom is kept when the fighters or the terminal's size change, but it's never further out than the whole chart.
 - By default the file's first sequence faces its second, or itself if it's the only one. The distance can't go below 0.

@@ -70,10 +70,22 @@ pub fn App.slide(edit self, frames: Int) {
   @focus = :offset
 }
 
+spec fn starts_opening(bout: Bout, offset: Int) -> Bool {
+  is_opening(bout, offset) and not is_opening(bout, offset - 1)
+}
+
 // Slides to the start of the next opening, going around from the last to the first.
 pub fn App.next_opening(edit self) {
   claim every offset: Int {
     if is_opening(@band.bout, offset) { is_opening(@band.bout, @offset) }
+  }
+
+  // No opening is passed over, and it only stays or goes back if none is ahead.
+  claim @band == old @band
+  claim every offset: Int {
+    if offset > old @offset and starts_opening(@band.bout, offset) {
+      old @offset < @offset <= offset
+    }
   }
 
   openings = @band.openings()
@@ -84,6 +96,13 @@ pub fn App.next_opening(edit self) {
 pub fn App.previous_opening(edit self) {
   claim every offset: Int {
     if is_opening(@band.bout, offset) { is_opening(@band.bout, @offset) }
+  }
+
+  claim @band == old @band
+  claim every offset: Int {
+    if offset < old @offset and starts_opening(@band.bout, offset) {
+      offset <= @offset < old @offset
+    }
   }
 
   openings = @band.openings()
@@ -113,6 +132,11 @@ pub fn App.widen(edit self, length: Int) {
 // Keeps the same relative timing, as it's seen from the other side.
 pub fn App.swap(edit self) {
   claim identical(@band.bout, (old @band).bout.swapped()) and @offset == -(old @offset)
+
+  // A cursor that was moved is parked on the poses that it showed.
+  claim if (old @parked_cursor) is not none {
+    @parked_cursor is some(frame) and frame == (old self).cursor() - old @offset
+  }
 
   if @parked_cursor is not none { @parked_cursor = @cursor() - @offset }
   @set_bout(@bout().swapped(), -@offset)

@@ -124,6 +124,12 @@ test "a swap keeps the cursor on the same poses" {
   expect screen_after("n{right}s").contains("frame 4: left lands (after first hit)")
 }
 
+test "a cursor that a slide pushed goes back with it, unless there was a swap between" {
+  expect screen_after("{left.repeat(3)}ddd").contains("frame 0\n")
+  expect screen_after("{left.repeat(3)}dddaaa").contains("frame -3\n")
+  expect screen_after("{left.repeat(3)}dddssaaa").contains("frame 0: right lands\n")
+}
+
 test "zoomed in, the chart scrolls to whatever moved last" {
   start = App.new(Bout { left: poke(60, repeats: 9), right: poke(60), distance: 50 })
   scrolled = "++++{far_right.repeat(6)}"
