@@ -1,3 +1,4 @@
+import ./axis { Zoom }
 import ./bout { Bout }
 import ./cells { cells_of }
 import ./model { Fighter, Gap, Small, band_letter, bout_of, dodge, play_out, poke }
@@ -203,6 +204,65 @@ test "on 80 columns or more, both captions are whole wherever their arrows are" 
     scale: Text = if axis.zoom.frames > 1 { " ({axis.zoom.frames} to a column)" } else { "" }
     expect chart[offset_row].words().filter(word => word != "▲").join(" ")
       == "offset +{app.offset}{scale}"
+  }
+}
+
+test "zoomed in, going to an opening scrolls to its offset and not to the cursor" {
+  var app = pokes()
+  for _ in 0..9 { app.zoom_in(12) }
+  app.move_cursor(1)
+  if each(true, false) { app.next_opening() } else { app.previous_opening() }
+  expect rows(app, 12)[offset_row].contains("▲")
+}
+
+test "each step of the zoom is one level, in or out" {
+  var app = App.new(Bout { left: poke(60, repeats: 60), right: poke(60), distance: 50 })
+  levels = [(8, 1), (4, 1), (2, 1), (1, 1), (1, 2), (1, 3), (1, 4)]
+  for (frames, columns) in levels {
+    expect app.axis(80).zoom == Zoom { frames, columns }
+    app.zoom_in(80)
+  }
+
+  for (frames, columns) in levels.reversed() {
+    expect app.axis(80).zoom == Zoom { frames, columns }
+    app.zoom_out(80)
+  }
+}
+
+test "at every zoom, each move that has room is named where it starts" (
+  left: Fighter,
+  right: Fighter,
+  slide: Small,
+) {
+  var app = App.new(bout_of(left, right, 4))
+  app.slide(3 * slide)
+  columns = 30
+  for _ in 0..6 {
+    axis = app.axis(columns)
+    chart = rows(app, columns)
+    for (row, fighter, start) in [(left_names_row, left, 0), (right_names_row, right, app.offset)] {
+      marks = chart[row].char_list()
+      var named = 0
+      for frame in 0..fighter.length() {
+        move = fighter.move_frame(frame) else panic("the frame is in the sequence")
+        column = axis.column_of(start + frame)
+        room = axis.column_of(start + frame + move.count) - column
+        if move.number > 1 or room < 3 or not 0 <= column < columns { continue }
+        expect marks[column..].first_items(3)
+          == "[{move.name}".char_list().first_items(columns - column)
+        named += 1
+      }
+
+      expect marks.count(mark => mark == '[') == named
+    }
+
+    app.zoom_in(columns)
+  }
+}
+
+test "the cursor's column stands out on both rulers, and no other does" {
+  for column, cell in cells_of(drawn(pokes(), 40))[each(left_ruler_row, right_ruler_row)] {
+    expect (cell.style.background != :usual) == (column == 10)
   }
 }
 

@@ -137,6 +137,12 @@ test "zoomed in, the chart scrolls to whatever moved last" {
   expect screen_after("{scrolled}d", start).contains("frame 60 (after first hit) ▶")
 }
 
+test "zoomed in, Enter scrolls to a first hit that's far from the offset" {
+  start = App.new(Bout { left: poke(60, repeats: 9), right: poke(60), distance: 50 })
+  expect screen_after("++++DDDDDD", start).contains("◀ frame 3: left lands")
+  expect screen_after("++++DDDDDD\r", start).contains("▼ frame 3: left lands")
+}
+
 fn has_row(screen: Str, name: Str, findings: Str) -> Bool {
   screen.lines().any(line => line.contains("{name}  ") and line.contains(findings))
 }
