@@ -70,12 +70,13 @@ For any moves, at any distance and offset:
 - The outcome is the earliest such frame. It's a trade if both land on it, and a miss only if nobody ever lands.
 - Swapping the fighters mirrors the outcome.
 - Each offset in the band has its true outcome, and no opening or trade lies beyond its ends.
-- The list of openings has every offset at which the reply lands first and alone during the left sequence, and no others. It's in order, and neighboring offsets are one opening. The count reads "No opening" exactly when there's none.
+- The list of openings has every offset at which the reply lands first and alone during the left sequence, and no others. It's in order, and neighboring offsets are one opening. Below the chart, the count reads "No opening" exactly when there's none, and the chosen offset is called "an opening" exactly when it is one.
 - Several offsets that are summed up as one get the first outcome that any of them has, in the order of the table above. So a sum never hides an opening, or passes off a hit as a miss. Zoomed out to the whole chart, on four columns or more, every offset in the band has a column on the screen.
 - A ruler classes each frame by its rectangles as striking, vulnerable or unable to be hit. Several frames count as striking exactly when one of them is.
 - The scene that the picture is drawn from has both fighters' rectangles for its frame, and its hits cover just the area where a strike lies on the other's vulnerable area.
 - Each row of the `1` and `2` lists stands for the bout with its sequence on that side, and its count reads "No opening" exactly when that bout has none.
-- The band is for the fighters and the distance that it was last given. A new chart starts at its first opening, and going to the next or previous one reaches a real opening if there's any.
+- The band is for the fighters and the distance that it was last given. A new chart starts at its first opening, and going to the next or previous one reaches a real opening if there's any, without passing over one on the way. Which one it goes around to at either end is only tested.
+- The first bout has the sequences and the distance that any `--left`, `--right` and `--distance` name.
 - Once the reader has found a mistake in a file, nothing is charted.
 
 The proofs cover calls that return. Arithmetic is checked for overflow at run time, as is the rule that a rectangle has some area.
@@ -83,7 +84,7 @@ The proofs cover calls that return. Arithmetic is checked for overflow at run ti
 ## What's only tested
 The proofs don't cover turning a file's text into moves or finding its mistakes, and they stop before anything is drawn. Slow models in src/model.tests and src/chart_model.tests check most of the rest, on generated fighters:
 - **Reading a file.** Written files give every frame the model's pose and move, and a bad line put anywhere is refused with its number.
-- **Drawing.** The band's letters, the rulers' marks and every cell of the picture are compared at several sizes.
+- **Drawing.** The band's letters, the rulers' marks, the names of moves and every cell of the picture are compared at several sizes.
 - **Keys and words.** After each of the chart's keys, the outcome, the lists of openings and trades, the cursor and both fighters' lists are the model's. So are the counts in the `1` and `2` lists.
 
-Examples cover the options, exit codes, messages for mistakes, colors, help, the names of moves on the rulers, and how the parts are put together on the screen. Scripts in test/ run the built program on the sample and on the largest inputs.
+Examples cover the options, exit codes, messages for mistakes, colors, help, the zoom's steps, scrolling, and how the parts are put together on the screen. Scripts in test/ run the built program on the sample, on two one-minute sequences and on the largest numbers that a file can hold.
