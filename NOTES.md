@@ -8,7 +8,7 @@ SPEC.md is silent on these, so each has an answer for now.
 - **Is a trade an opening?** No, since the reply isn't first. Trades are listed beside the openings, because the sequence is hit in them too.
 - **Do rectangles that only touch overlap?** No. They have to share some area.
 - **How long can a sequence be?** There's no limit, but the time to chart grows with the square of the length. With a strike on every frame and nobody in reach, two sequences of 600 frames take 0.03 s, of 3,600 about 1 s, and of 14,400 about 20 s. That's paid again for each swap, change of distance and row of the `1` and `2` lists, and keys wait meanwhile, even Ctrl-C. The alternatives are to refuse long sequences, or to chart in the background.
-- **What if the findings don't fit the screen?** They end in `…`. At 80 columns, the line below the chart has both counts but only two or three openings, and the trades come after those. `n` and `p` reach every opening, but no key goes to a trade. At 24 rows, a fighter's list holds ten rectangles, or fewer if their numbers wrap. The alternative is a dialog that scrolls.
+- **What if the findings don't fit the screen?** They end in `…`. At 80 columns, the line below the chart has both counts but only two or three openings, and the trades come after those. `n` and `p` reach every opening, but no key goes to a trade. At 24 rows, a fighter's list holds eight rectangles, and when it's full, one with long numbers loses its last edges. The alternative is a dialog that scrolls.
 - **Can the moves be piped in?** No, since the keys come from standard input. It's refused with "can't use the terminal", and a shell's `<(command)` works instead. The alternative needs a permission that the program doesn't have now.
 
 ## Rules that must always hold
