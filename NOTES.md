@@ -1,15 +1,7 @@
 # Notes
 
 ## Open questions
-SPEC.md is silent on these, so each has an answer for now.
-
-- **What does a fighter do before and after a sequence?** They stand in a stance that the sequence names, and can be hit there. A stance with no vulnerable area acts as a guard, which is how to look for gaps late in a sequence.
-- **Is it an opening if the reply lands before the sequence starts, or after it ends?** No, since nothing is interrupted. The band still shows that the reply lands first.
-- **Is a trade an opening?** No, since the reply isn't first. Trades are listed beside the openings, because the sequence is hit in them too.
-- **Do rectangles that only touch overlap?** No. They have to share some area.
-- **How long can a sequence be?** There's no limit, but the time to chart grows with the square of the length. With a strike on every frame and nobody in reach, two sequences of 600 frames take 0.03 s, of 3,600 about 1 s, and of 14,400 about 20 s. That's paid again for each swap, change of distance and row of the `1` and `2` lists, and keys wait meanwhile, even Ctrl-C. The alternatives are to refuse long sequences, or to chart in the background.
-- **What if the findings don't fit the screen?** They end in `…`. At 80 columns, the line below the chart has both counts but only two or three openings, and the trades come after those. `n` and `p` reach every opening, but no key goes to a trade. At 24 rows, a fighter's list holds eight rectangles, and when it's full, one with long numbers loses its last edges. The alternative is a dialog that scrolls.
-- **Can the moves be piped in?** No, since the keys come from standard input. It's refused with "can't use the terminal", and a shell's `<(command)` works instead. The alternative needs a permission that the program doesn't have now.
+There are none.
 
 ## Rules that must always hold
 1. A hit is shown only when a striking area overlaps a vulnerable one on the same whole frame, and no such overlap is missed.
@@ -19,10 +11,19 @@ SPEC.md is silent on these, so each has an answer for now.
 5. An opening is reported only if the chosen reply really lands first.
 6. If I'm told that there's no opening, then no timing has one, and zooming out never hides one.
 7. A file with a mistake in it is refused with the line, and never charted in part.
+8. At every distance, the map has exactly the band that the chart has there.
+9. Every distance called open has an opening, and none is left out, even if it's one unit wide. "No opening at any distance" means never.
+10. Swapping the fighters keeps the distances of the map's rows, and mirrors each band.
 
 ## Other rules that a user would notice
+- Before and after a sequence, a fighter stands in the stance that it names, and can be hit there. A stance with no vulnerable area acts as a guard.
+- A reply that lands before the sequence starts, or after it ends, isn't an opening. Nor is a trade, but trades are listed beside the openings.
+- Rectangles that only touch don't overlap.
+- A sequence's length has no limit, but the time to chart grows with its square. With a strike on every frame and nobody in reach, two sequences of 600 frames take 0.03 s, of 3,600 about 1 s, and of 14,400 about 20 s. That's paid again for each swap, change of distance and row of the `1` and `2` lists, and keys wait meanwhile, even Ctrl-C.
+- Findings that don't fit the screen end in `…`, and don't scroll. At 24 rows, a fighter's list holds eight rectangles. No key goes to a trade.
+- Moves can't be piped in, since the keys come from standard input. That's refused with "can't use the terminal", and a shell's `<(command)` works instead.
 - There's no hit stun, blocking stun or pushback, and fighters pass through each other without turning. Only the first hit decides an outcome. Both sequences play on after it, and the cursor says "after first hit".
-- Findings are for the chosen distance only.
+- The chart's findings, and those of a list opened from it, are for the chosen distance only.
 - The band and the slider run from the offset at which the reply ends as the left sequence starts, to the one at which it starts as that sequence ends. No opening or trade can be further out.
 - In a count, neighboring offsets are one opening or one trade.
 - Where offsets share a column, it shows the first of these that it holds: an opening, a trade, `L`, `r`, `l`, a miss. On a ruler, the order is a strike, a vulnerable frame, one that can't be hit, and then the stance.
@@ -34,3 +35,14 @@ SPEC.md is silent on these, so each has an answer for now.
 - The zoom is kept when the fighters or the terminal's size change, but it's never further out than the whole chart.
 - By default the file's first sequence faces its second, or itself if it's the only one. The distance can't go below 0.
 - The exit code is 1 for a bad file or no terminal, 2 for a bad option or sequence name, and 130 after Ctrl-C.
+
+In the map:
+- A row is a longest run of neighboring distances whose bands have the same letter at every offset. The rows cover every distance from 0 up, with the farthest at the top.
+- Offsets share columns only if there isn't room for a column each, and then as in the chart. Sharing never merges rows, and the chart's zoom doesn't apply.
+- The row that holds the chart's distance is selected at first, and again whenever the fighters change. It's marked even without color, and the rows scroll to keep it in sight.
+- The arrows and the page keys stop at the ends, while `n` and `p` go around. With no opening, `n`, `p` and `w` do nothing, and the chart's other keys never do anything.
+- The findings list the distances with an opening, and then those with a trade but no opening, nearest first and with neighbors joined.
+- The widest opening has the most offsets at any one distance. Ties go to the nearest distance, and then the earliest offset.
+- Enter returns to the chart at the selected row's nearest distance, or at the chart's own if the row holds it, and the chart starts again at its first opening. Esc and `m` return to the chart as it was, but for any change of fighters.
+- A list opened from the map gives each sequence's open distances, or else those with trades, or else "No opening".
+- The size of a game's units doesn't change how long a map takes.
