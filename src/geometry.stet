@@ -54,3 +54,17 @@ pub fn Rect.contact(self, other: Rect, distance: Int) -> Rect? {
 
   @intersection(other.mirrored(distance))
 }
+
+// The distances from `nearest` to `farthest`, including both.
+pub data Span { nearest: Int, farthest: Int }
+
+// The `farthest` of a span that has no end.
+pub const endless = Int.max_value()
+
+pub fn Span.has(self, distance: Int) -> Bool { @nearest <= distance <= @farthest }
+
+// Returns the distances from which this area overlaps one of an opponent who faces its owner.
+pub fn Rect.reach(self, other: Rect) -> Span? {
+  if @top <= other.bottom or other.top <= @bottom { return none }
+  Span { nearest: @left + other.left + 1, farthest: @right + other.right - 1 }
+}

@@ -18,3 +18,11 @@ test "a strike passes over a body that's just low enough" {
 test "a long weapon misses an opponent who is inside its reach" {
   expect staff.contact(body.advanced(60), 50) is none
 }
+
+test "an area's reach is just the distances at which it makes contact" {
+  target = Rect { ..body, top: each(100, 101, 170) }
+  for distance in -20..120 {
+    is_in_reach = staff.reach(target) is some(span) and span.has(distance)
+    expect is_in_reach == (staff.contact(target, distance) is not none)
+  }
+}

@@ -16,6 +16,9 @@ pub data Beat { frames: Short, step: Small, vulnerable: Areas, strikes: Areas, s
 pub type Beats = List<Beat> where 1 <= it.size <= 5
 pub data Fighter { stance: Areas, beats: Beats }
 
+// Five steps of 3, and then an area that ends 7 further on, take each fighter half this far.
+pub const beyond_reach = 44
+
 pub fn Fighter.length(self) -> Int { @beats.sum(beat => Int(beat.frames)) }
 
 // Each move is named for its first beat.
