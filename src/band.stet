@@ -1,5 +1,5 @@
 // The outcome of every offset, and the openings among them.
-import ./bout { Bout, left_lands, nobody_lands_before, right_lands }
+import ./bout { Bout, Outcome, left_lands, nobody_lands_before, right_lands }
 
 // A first hit interrupts if the other fighter is in their sequence, and otherwise it finds them in
 // their stance. An opening is where the right fighter interrupts. Where several offsets have to be
@@ -60,7 +60,11 @@ fn judge(bout: Bout, offset: Int) -> Verdict {
   claim is_verdict(bout, offset, result)
   claim (result is :opening) == is_opening(bout, offset)
 
-  match bout.outcome(offset) {
+  Verdict.new(bout, offset, bout.outcome(offset))
+}
+
+pub fn Verdict.new(bout: Bout, offset: Int, outcome: Outcome) -> Verdict {
+  match outcome {
     :miss => :miss
     :trade(_) => :trade
     :left_first(frame) if bout.right.is_playing(frame - offset) => :left_interrupts
@@ -85,6 +89,9 @@ pub fn Band.new(bout: Bout) -> Band {
   count = bout.right.length + 1 + bout.left.length
   Band { bout, verdicts: List.filled_by(count, i => judge(bout, i - bout.right.length)) }
 }
+
+// Makes a band from verdicts that are already known.
+pub fn Band.of(bout: Bout, take verdicts: List<Verdict>) -> Band { Band { bout, verdicts } }
 
 pub fn Band.first(self) -> Int { -@bout.right.length }
 

@@ -18,6 +18,8 @@ pub fn Outcome.frame(self) -> Int? {
 
 pub fn Bout.swapped(self) -> Bout { Bout { left: @right, right: @left, distance: @distance } }
 
+pub fn Bout.at(self, distance: Int) -> Bout { Bout { ..self, distance } }
+
 // A hit is a striking area that shares some unit square with a vulnerable one.
 pub spec fn hits(attack: Pose, target: Pose, distance: Int) -> Bool {
   any strike in attack.strikes, area in target.vulnerable {
@@ -160,8 +162,13 @@ pub fn Bout.outcome(self, offset: Int) -> Outcome {
   claim is_outcome(self, offset, result)
 
   left_hit = first_hit(@left, @right, @distance, offset)
-  right_hit = first_hit(@right, @left, @distance, -offset).map(frame => frame + offset)
-  match (left_hit, right_hit) {
+  right_hit = first_hit(@right, @left, @distance, -offset)
+  Outcome.new(left_hit, right_hit, offset)
+}
+
+// Compares the fighters' first hits, each of which is counted from its own sequence's start.
+pub fn Outcome.new(left_hit: Int?, right_hit: Int?, offset: Int) -> Outcome {
+  match (left_hit, right_hit.map(frame => frame + offset)) {
     (none, none) => :miss
     (some(left), none) => :left_first(left)
     (none, some(right)) => :right_first(right)

@@ -177,6 +177,15 @@ pub fn band_letter(left: Fighter, right: Fighter, distance: Int, offset: Int) ->
   }
 }
 
+pub fn band_letters(left: Fighter, right: Fighter, distance: Int) -> Text {
+  var letters = ""
+  for offset in -right.length()..=left.length() {
+    letters.push_char(band_letter(left, right, distance, offset))
+  }
+
+  letters
+}
+
 // The first and last offset of each run that has this letter. It looks past the band's ends.
 pub fn runs_of(letter: Char, left: Fighter, right: Fighter, distance: Int) -> List<(Int, Int)> {
   offsets = List
