@@ -16,6 +16,8 @@ pub table Verdict   | priority: Int {
 // The offsets from `first` to `last`, including both.
 pub data Stretch { first: Int, last: Int }
 
+pub fn Stretch.width(self) -> Int { @last - @first + 1 }
+
 // The reply lands while the left sequence is playing, and hasn't been hit up to and on that frame.
 pub spec fn is_opening(bout: Bout, offset: Int) -> Bool {
   any frame in 0..bout.left.length { right_is_first(bout, offset, frame) }

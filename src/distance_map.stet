@@ -1,10 +1,26 @@
 // The band at every distance, in rows of distances that share one.
-import ./band { Band }
+import ./band { Band, Stretch }
 import ./bout { Bout }
 import ./geometry { Span, endless }
 import ./profile { Profile }
 
-pub data Row { distances: Span }
+// `widest` is the earliest of the band's widest openings.
+pub data Row { distances: Span, widest: Stretch?, has_trade: Bool }
+
+// The worst that can happen to the left sequence at a distance.
+pub type Risk = open | only_trades | safe
+
+pub fn Row.risk(self) -> Risk {
+  if @widest is not none { :open } else if @has_trade { :only_trades } else { :safe }
+}
+
+fn Row.new(distances: Span, band: Band) -> Row {
+  Row {
+    distances,
+    widest: band.openings().max_by(opening => opening.width()),
+    has_trade: not band.stretches(:trade).is_empty(),
+  }
+}
 
 // The rows go outward from distance 0, and the bout's own distance plays no part in them. Bands are
 // put together when they're needed, since long sequences can have too many rows to keep one each.
@@ -20,7 +36,7 @@ pub fn DistanceMap.new(bout: Bout) -> DistanceMap {
   var rows = List<Row>(), nearest = 0
   loop {
     farthest = end_of_row(profiles, nearest)
-    rows.push(Row { distances: Span { nearest, farthest } })
+    rows.push(Row.new(Span { nearest, farthest }, band_from(profiles, bout.at(nearest))))
     if farthest == endless { return DistanceMap { bout, rows, profiles } }
     nearest = farthest + 1
   }
@@ -48,4 +64,34 @@ pub fn DistanceMap.row_at(self, distance: Int) -> Int {
   require distance >= 0
 
   @rows.partition_point(row => row.distances.farthest < distance)
+}
+
+// Returns the distances that have this risk, nearest first and with neighbors joined.
+pub fn DistanceMap.distances(self, risk: Risk) -> List<Span> {
+  var found = List<Span>()
+  for row in @rows {
+    if row.risk() != risk { continue }
+    if not found.is_empty() and found[found.size - 1].farthest == row.distances.nearest - 1 {
+      found[found.size - 1].farthest = row.distances.farthest
+    } else {
+      found.push(row.distances)
+    }
+  }
+
+  found
+}
+
+// An opening, with the row that it's in.
+pub data Opening { row: Int, offsets: Stretch }
+
+// Ties go to the nearest distance, and then the earliest offset.
+pub fn DistanceMap.widest_opening(self) -> Opening? {
+  var best: Opening? = none
+  for at, row in @rows {
+    offsets = row.widest else continue
+    if best is some(nearer) and nearer.offsets.width() >= offsets.width() { continue }
+    best = Opening { row: at, offsets }
+  }
+
+  best
 }

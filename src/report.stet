@@ -1,6 +1,8 @@
 // The findings, in words.
 import ./app { App }
 import ./band { Band, Stretch, is_opening }
+import ./distance_map { DistanceMap }
+import ./geometry { Span, endless }
 import ./sequence { Sequence }
 
 pub fn signed(offset: Int) -> Text {
@@ -81,4 +83,32 @@ fn list(stretches: [Stretch]) -> Text {
       "{signed(s.first)} to {signed(s.last)}"
     })
     .join(", ")
+}
+
+pub fn span(distances: Span) -> Text {
+  Span { nearest, farthest } = distances
+  if farthest == endless { return "{nearest} and up" }
+  if nearest == farthest { "{nearest}" } else { "{nearest} to {farthest}" }
+}
+
+fn spans(found: [Span]) -> Text { found.map(distances => span(distances)).join(", ") }
+
+pub fn open_distances(map: DistanceMap) -> Text {
+  open = map.distances(:open)
+  trades = map.distances(:only_trades)
+  var text: Text = if open.is_empty() {
+    "No opening at any distance."
+  } else {
+    "Open at {spans(open)}."
+  }
+
+  if not trades.is_empty() { text.add(" Only trades at {spans(trades)}.") }
+  text
+}
+
+pub fn widest_opening(map: DistanceMap) -> Text? {
+  widest = try map.widest_opening()
+  frames = widest.offsets.width().with_noun("frame")
+  distance = map.rows[widest.row].distances.nearest
+  "Widest opening: {frames}, {list([widest.offsets])}, at distance {distance}."
 }
