@@ -60,6 +60,13 @@ pub fn Axis.new(extent: Extent, zoom: Zoom, focus: Int) -> Axis {
   Axis { zoom, first_cell: centered.clamp(start, start - spare) }
 }
 
+// Starts in column 0, and gives each frame one column. They share only if there isn't room for
+// that.
+pub fn Axis.compact(extent: Extent) -> Axis {
+  zoom = Zoom { frames: extent.fitting_zoom().frames, columns: 1 }
+  Axis { zoom, first_cell: zoom.cell_of(extent.first) }
+}
+
 // Returns the first and the last frame in a column.
 pub fn Axis.frames_in(self, column: Int) -> (Int, Int) {
   first = (@first_cell + column.floor_div(@zoom.columns)) * @zoom.frames

@@ -24,6 +24,10 @@ fn run_text(nearest: Int, farthest: Int) -> Text {
   if nearest == farthest { "{nearest}" } else { "{nearest} to {farthest}" }
 }
 
+pub fn Strip.label(self) -> Text {
+  if @farthest == beyond_reach { "{@nearest} and up" } else { run_text(@nearest, @farthest) }
+}
+
 fn distances_where(rows: [Strip], is_wanted: fn(Str) -> Bool) -> Text {
   var wanted = List<Int>()
   for strip in rows {

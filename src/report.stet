@@ -1,5 +1,6 @@
 // The findings, in words.
 import ./app { App }
+import ./axis { Zoom }
 import ./band { Band, Stretch, is_opening }
 import ./distance_map { DistanceMap }
 import ./geometry { Span, endless }
@@ -52,6 +53,10 @@ pub fn cursor(app: App) -> Text {
 pub fn cursor_note(app: App) -> Text {
   is_late = app.outcome().frame() is some(first) and first < app.cursor()
   if is_late { " (after first hit)" } else { "" }
+}
+
+pub fn sharing_note(zoom: Zoom) -> Text {
+  if zoom.frames == 1 { "" } else { " ({zoom.frames} to a column)" }
 }
 
 // The counts come first, since a narrow screen cuts the lists short.

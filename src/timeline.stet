@@ -34,13 +34,13 @@ table Activity | mark: Str {
 pub fn draw(edit canvas: Frame, app: App) {
   axis = app.axis(canvas.columns)
   bout = app.bout()
-  draw_numbers(edit canvas, axis)
+  draw_numbers(edit canvas, numbers_row, axis)
   draw_names(edit canvas, left_names_row, axis, :left, bout.left, 0)
   draw_ruler(edit canvas, left_ruler_row, axis, :left, bout.left, 0)
   draw_ruler(edit canvas, right_ruler_row, axis, :right, bout.right, app.offset)
   draw_names(edit canvas, right_names_row, axis, :right, bout.right, app.offset)
   draw_cursor(edit canvas, axis, app)
-  draw_band(edit canvas, axis, app.band)
+  draw_band(edit canvas, band_row, axis, app.band)
   draw_offset(edit canvas, axis, app.offset)
 }
 
@@ -58,7 +58,7 @@ fn draw_cursor(edit canvas: Frame, axis: Axis, app: App) {
 }
 
 fn draw_offset(edit canvas: Frame, axis: Axis, offset: Int) {
-  note: Text = if axis.zoom.frames == 1 { "" } else { " ({axis.zoom.frames} to a column)" }
+  note = report.sharing_note(axis.zoom)
   subject = "offset {report.signed(offset)}"
   point(edit canvas, offset_row, axis.column_of(offset), "▲", subject, note)
 }
@@ -82,7 +82,7 @@ fn point(edit canvas: Frame, row: Int, column: Int, arrow: Str, subject: Str, no
   }
 }
 
-fn draw_numbers(edit canvas: Frame, axis: Axis) {
+pub fn draw_numbers(edit canvas: Frame, row: Int, axis: Axis) {
   (first, _) = axis.frames_in(0)
   (_, last) = axis.frames_in(canvas.columns - 1)
   widest = max("|{first}".size, "|{last}".size)
@@ -92,7 +92,7 @@ fn draw_numbers(edit canvas: Frame, axis: Axis) {
   for tick in first.ceil_div(step)..last.floor_div(step) + 1 {
     column = axis.column_of(tick * step)
     label = "|{tick * step}"
-    if column + label.size <= canvas.columns { canvas.put(column, numbers_row, label, muted) }
+    if column + label.size <= canvas.columns { canvas.put(column, row, label, muted) }
   }
 }
 
@@ -170,12 +170,12 @@ fn activity_on(sequence: Sequence, frame: Int) -> Activity {
   if is_exposed { :vulnerable } else { :invulnerable }
 }
 
-fn draw_band(edit canvas: Frame, axis: Axis, band: Band) {
+pub fn draw_band(edit canvas: Frame, row: Int, axis: Axis, band: Band) {
   for column in 0..canvas.columns {
     (first, last) = axis.frames_in(column)
     verdict = band.summary(first, last) else continue
     mark = if axis.column_of(first) == column { verdict_mark(verdict) } else { " " }
-    canvas.put(column, band_row, mark, verdict_style(verdict))
+    canvas.put(column, row, mark, verdict_style(verdict))
   }
 }
 
