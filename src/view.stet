@@ -3,11 +3,13 @@ import extra/term_ui as ui
 import extra/tui { Run, Style }
 import ./app { App }
 import ./bout { Bout }
+import ./map_rows
 import ./palette { Side, muted, verdict_color }
 import ./picker { Picker }
 import ./report
 import ./sequence { Pose, Sequence }
 import ./stage { Scene }
+import ./survey { Survey }
 import ./timeline
 
 // How far the keys that move faster go.
@@ -16,7 +18,8 @@ const long_step = 10
 // The lists of rectangles are left out if they would make the picture narrower than they are.
 const min_list_width = 23
 
-const key_hints = "←→ cursor  a d slide  ↑↓ distance  + - zoom  1 2 fighters  ? more  q quit"
+const key_hints = "←→ cursor  a d slide  ↑↓ distance  + - zoom  1 2 fighters  m map  ? more  q quit"
+const map_key_hints = "m chart  ? more  q quit"
 
 const help = """
   ← →    Move the cursor a frame, or ten with Shift
@@ -27,6 +30,7 @@ const help = """
   + - 0  Zoom in, out, or to the whole chart
   1 2    Choose the left or right fighter's sequence
   s      Swap the fighters
+  m      Map the openings at every distance
 
   █ striking   ░ vulnerable   X a hit
   ─ can't be hit   · waiting, and vulnerable
@@ -38,21 +42,46 @@ const help = """
 pub data Screen {
   app: App,
   sequences: List<Frozen<Sequence>>,
+  // While there's one, its map is shown in place of the chart.
+  survey: Survey? = none,
   picker: Picker? = none,
   is_help_open: Bool = false,
 }
 
 pub fn show(edit screen: Screen) {
-  ui.with_size((columns, _) => {
-    chart(screen.app, columns)
-    handle_keys(edit screen.app, columns)
-  })
+  if screen.survey is some(survey) {
+    map(survey)
+    if ui.is_pressed(:escape) or ui.is_pressed(:char('m')) { screen.survey = none }
+  } else {
+    ui.with_size((columns, _) => {
+      chart(screen.app, columns)
+      handle_keys(edit screen.app, columns)
+    })
 
+    if ui.is_pressed(:char('m')) { screen.survey = Survey.new(screen.app.bout()) }
+  }
+
+  if ui.is_pressed(:char('s')) { screen.swap() }
   if ui.is_pressed(:char('1')) { screen.open_picker(:left) }
   if ui.is_pressed(:char('2')) { screen.open_picker(:right) }
   if ui.is_pressed(:char('?')) { screen.is_help_open = true }
+  if ui.is_pressed(:char('q')) { ui.quit() }
   screen.show_picker()
   if screen.is_help_open { screen.show_help() }
+}
+
+fn Screen.swap(edit self) {
+  @app.swap()
+  @follow_fighters()
+}
+
+fn Screen.choose(edit self, bout: Bout) {
+  @app.choose(bout)
+  @follow_fighters()
+}
+
+fn Screen.follow_fighters(edit self) {
+  if @survey is not none { @survey = Survey.new(@app.bout()) }
 }
 
 fn Screen.open_picker(edit self, side: Side) { @picker = Picker.new(side, @app.bout(), @sequences) }
@@ -62,7 +91,7 @@ fn Screen.show_picker(edit self) {
   match open.show() {
     :undecided => return
     :canceled => {}
-    :chosen(bout) => @app.choose(bout)
+    :chosen(bout) => @choose(bout)
   }
 
   @picker = none
@@ -78,7 +107,7 @@ fn Screen.show_help(edit self) {
 }
 
 fn chart(app: App, columns: Int) {
-  header(app.bout())
+  header(app.bout(), "distance {app.bout().distance}")
   fighters(app, columns)
   ui.canvas(height: :fixed(timeline.height), (edit canvas) => timeline.draw(edit canvas, app))
   ui.styled_text(timeline.legend(), wraps: false)
@@ -87,10 +116,20 @@ fn chart(app: App, columns: Int) {
   ui.label(key_hints, style: muted)
 }
 
-fn header(bout: Bout) {
+fn map(survey: Survey) {
+  header(survey.map.bout, "every distance")
+  ui.canvas((edit canvas) => map_rows.draw(edit canvas, survey))
+  ui.styled_text(timeline.legend(), wraps: false)
+  ui.label(report.open_distances(survey.map), style: Style { bold: true })
+  if report.widest_opening(survey.map) is some(line) { ui.label(line) }
+  ui.label(report.openings(survey.map.band(survey.selected)))
+  ui.label(map_key_hints, style: muted)
+}
+
+fn header(bout: Bout, title: Str) {
   ui.row(gap: 2, () => {
     fighter_title(:left, bout.left, :left)
-    ui.label("distance {bout.distance}", style: Style { bold: true })
+    ui.label(title, style: Style { bold: true })
     fighter_title(:right, bout.right, :right)
   })
 }
@@ -147,6 +186,4 @@ fn handle_keys(edit app: App, columns: Int) {
   if ui.is_pressed(:char('+')) or ui.is_pressed(:char('=')) { app.zoom_in(columns) }
   if ui.is_pressed(:char('-')) { app.zoom_out(columns) }
   if ui.is_pressed(:char('0')) { app.zoom_to_fit() }
-  if ui.is_pressed(:char('s')) { app.swap() }
-  if ui.is_pressed(:char('q')) { ui.quit() }
 }

@@ -191,7 +191,7 @@ test "after any keys, what's called an opening is a first hit by the right" (cho
     text = render(edit session, edit screen).text()
     app = screen.app
     is_open = app.outcome() is :right_first(frame) and app.bout().left.is_playing(frame)
-    expect text.contains(": an opening.") == is_open
+    expect text.contains(": an opening.") == (is_open and screen.survey is none)
   }
 }
 
@@ -323,6 +323,6 @@ test "the sample's first screen" {
     R opening  T trade  L left interrupts  rl hits a waiting fighter  - no hit
     Offset +20: an opening. Right lands first on frame 25, during overhead.
     1 opening, 2 trades at this distance. Open: +20 to +23. Trade: +10, +24.
-    ←→ cursor  a d slide  ↑↓ distance  + - zoom  1 2 fighters  ? more  q quit
+    ←→ cursor  a d slide  ↑↓ distance  + - zoom  1 2 fighters  m map  ? more  q quit
     """
 }

@@ -1,0 +1,159 @@
+// The map as a designer meets it, through the keys and the whole screen.
+import extra/term_ui as ui
+import ./app { App }
+import ./bout { Bout }
+import ./moves_file
+import ./view { Screen }
+
+const down = "\x1b[B"
+const escape = "\x1b"
+const right = "\x1b[C"
+
+fn start(left: Str, reply: Str, distance: Int, file: Str = moves_file.sample) -> Screen {
+  sequences = moves_file.parse(file).sequences
+  bout = Bout {
+    left: sequences.first_where(each => each.name == left) else panic("no such sequence"),
+    right: sequences.first_where(each => each.name == reply) else panic("no such reply"),
+    distance,
+  }
+
+  Screen { app: App.new(bout), sequences }
+}
+
+fn flowing() -> Screen { start("flowing-staff", "jab", 150) }
+
+fn sealed(distance: Int = 160) -> Screen { start("sealed-staff", "front-kick", distance) }
+
+// The lines on the screen. At the usual size here, there's room for every row.
+fn after(take screen: Screen, keys: Str, size: (Int, Int) = (120, 40)) -> List<Text> {
+  var session = ui.Session.new(size)
+  session.send_keys(keys, uses_alt: false)
+  frame = session.render((edit provider) => with ui.View = edit provider { view.show(edit screen) })
+  frame.text().lines().map(line => "{line.trim_end()}")
+}
+
+data Shown { label: Text, band: Text, is_selected: Bool }
+
+// The map's rows, from the top. They're between the ruler and the legend.
+fn rows(lines: [Text]) -> List<Shown> {
+  legend = lines.find_where(line => line.starts_with("R opening")) else panic("no legend")
+  lines[3..legend].filter_map(line => {
+    (label, some(band)) = line.trim_prefix("▶").trim().cut_last(' ') else return none
+    Shown { label, band, is_selected: line.starts_with("▶") }
+  })
+}
+
+fn labels(lines: [Text]) -> List<Text> { rows(lines).map(row => row.label) }
+
+fn selected(lines: [Text]) -> Text {
+  [row] = rows(lines).filter(row => row.is_selected) else panic("one row should be marked")
+  row.label
+}
+
+// The lines between the legend and the key hints.
+fn findings(lines: [Text]) -> List<Text> {
+  legend = lines.find_where(line => line.starts_with("R opening")) else panic("no legend")
+  lines[legend + 1..lines.size - 1]
+}
+
+test "m maps flowing-staff against jab" {
+  lines = after(flowing(), "m")
+  shown = rows(lines)
+  expect shown.size == 23 and shown[22].label == "0 to 10" and shown[0].label == "235 and up"
+  at = shown.find_where(row => row.is_selected) else panic("none is selected")
+  expect shown[at].label == "150 to 168" and shown[at - 1].label == "169"
+  expect shown[at].band == "-------LLLLLLLLLLLLLLLTLLLLLLLLLRRRRTLLLLLLLL--------"
+  expect findings(lines) == [
+    "Open at 11 to 174. Only trades at 175 to 179.",
+    "Widest opening: 8 frames, +27 to +34, at distance 36.",
+    "1 opening, 2 trades at this distance. Open: +20 to +23. Trade: +10, +24.",
+  ]
+}
+
+test "m maps sealed-staff against front-kick" {
+  lines = after(sealed(), "m")
+  expect rows(lines).size == 21 and selected(lines) == "160 to 174"
+  expect findings(lines)[..2] == [
+    "Open at 46 to 154, 175 to 209. Only trades at 155 to 174, 210 to 214.",
+    "Widest opening: 8 frames, -10 to -3, at distance 46.",
+  ]
+}
+
+test "findings that don't fit end in an ellipsis" {
+  expect findings(after(sealed(), "m", (40, 24))).all(line => line.ends_with("…"))
+}
+
+test "Esc or m returns to the chart as it was" {
+  before = each("", "++Dd{right}{down}")
+  expect after(flowing(), "{before}m{each(escape, "m")}") == after(flowing(), before)
+}
+
+test "the chart's other keys do nothing in the map" {
+  key = each("a", "d", "A", "D", "+", "=", "-", "0", right, "\x1b[D", "\x1b[1;2C", "\x1b[1;2D")
+  expect after(flowing(), "+m{key}") == after(flowing(), "m")
+  expect after(flowing(), "+m{key}m") == after(flowing(), "+")
+}
+
+test "s swaps the fighters in the map, and in the chart behind it" {
+  lines = after(flowing(), "ms")
+  expect labels(lines) == labels(after(flowing(), "m")) and selected(lines) == "150 to 168"
+  expect findings(lines)[..2]
+    == ["Open at 26 to 234.", "Widest opening: 38 frames, -32 to +5, at distance 180."]
+  expect after(flowing(), "d{right}ms{escape}") == after(flowing(), "d{right}s")
+}
+
+test "the map follows a fighter who is chosen from a list" {
+  choice = "{each("1", "2")}{down}{down}\r"
+  expect after(flowing(), "m{choice}") == after(flowing(), "{choice}m")
+  expect after(flowing(), "dm{choice}m") == after(flowing(), choice)
+}
+
+test "the help mentions the map, and Esc closes it without leaving the map" {
+  expect after(flowing(), "m?", (80, 24)).any(line => line.contains("m      Map the openings"))
+  expect after(flowing(), "m?{escape}") == after(flowing(), "m")
+}
+
+test "the map is drawn at any size" (columns: u8, lines: u8) {
+  _ = after(sealed(), "m2", (Int(columns), Int(lines)))
+}
+
+// The poke reaches just one unit further than the push.
+const one_unit = """
+  stance guard
+  move push
+    frames 3
+      vulnerable -10 0 20 100
+      strike 0 0 50 100
+  move poke
+    frames 3
+      vulnerable -10 0 20 100
+      strike 0 0 51 100
+  move bow
+    frames 3
+  sequence wall from guard
+    play push
+  sequence poke from guard
+    play poke
+  sequence bow from guard
+    play bow
+  """
+
+fn wall_against(reply: Str) -> Screen { start("wall", reply, 100, one_unit) }
+
+test "an opening that's one unit wide has its own row" {
+  lines = after(wall_against("poke"), "m")
+  expect rows(lines).map(row => "{row.label} {row.band}")
+    == ["61 and up -------", "60 -RRRRR-", "0 to 59 -TTTTT-"]
+  expect findings(lines)[..2] == [
+    "Open at 60. Only trades at 0 to 59.",
+    "Widest opening: 5 frames, -2 to +2, at distance 60.",
+  ]
+  expect findings(after(wall_against("poke"), "ms"))
+    == ["No opening at any distance. Only trades at 0 to 59.", "No opening at this distance."]
+}
+
+test "fighters who never meet have one row" {
+  lines = after(wall_against("bow"), "m")
+  expect rows(lines) == [Shown { label: "0 and up", band: "-------", is_selected: true }]
+  expect findings(lines) == ["No opening at any distance.", "No opening at this distance."]
+}
