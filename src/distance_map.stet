@@ -66,6 +66,16 @@ pub fn DistanceMap.row_at(self, distance: Int) -> Int {
   @rows.partition_point(row => row.distances.farthest < distance)
 }
 
+// Returns the positions of the rows that have an opening, nearest first.
+pub fn DistanceMap.open_rows(self) -> List<Int> {
+  var found = List<Int>()
+  for at, row in @rows {
+    if row.risk() is :open { found.push(at) }
+  }
+
+  found
+}
+
 // Returns the distances that have this risk, nearest first and with neighbors joined.
 pub fn DistanceMap.distances(self, risk: Risk) -> List<Span> {
   var found = List<Span>()

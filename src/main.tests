@@ -132,7 +132,7 @@ test "an unknown sequence is refused" {
 test "a negative distance is refused" { expect run_with(["--distance", "-1"]) == 2 }
 
 test "q quits from the map, and no key is lost on the way in or out" {
-  expect quits_after(each("mq", "mmq", "m\x1bq", "msq", "m2\rq", "m?\x1bq"))
+  expect quits_after(each("mq", "mmq", "m\x1bq", "m\rq", "msq", "m2\rq", "m?\x1bq"))
 }
 
 test "q in a dialog over the map closes only the dialog" {

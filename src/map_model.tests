@@ -1,5 +1,5 @@
 // A slow model of the map, written from README.md and NOTES.md. It plays out every distance.
-import ./chart_model { signed }
+import ./chart_model { Chart, signed }
 import ./model { Fighter, band_letters, beyond_reach }
 
 // The last row's `farthest` is `beyond_reach`, and stands for every distance from there up.
@@ -78,4 +78,62 @@ pub fn widest_line(rows: [Strip], right: Fighter) -> Text? {
   }
 
   "Widest opening: {size}, at distance {rows[row].nearest}."
+}
+
+pub table MapPress | bytes: Str {
+  farther          | "\x1b[A"
+  nearer           | "\x1b[B"
+  ten_farther      | "\x1b[5~"
+  ten_nearer       | "\x1b[6~"
+  next             | "n"
+  previous         | "p"
+  widest           | "w"
+  swap             | "s"
+}
+
+// The map on the screen, and the chart behind it.
+pub data Mapped { chart: Chart, rows: List<Strip>, selected: Int }
+
+pub fn Mapped.new(chart: Chart) -> Mapped {
+  rows = strips(chart.left, chart.right)
+  Mapped { chart, rows, selected: rows.count(strip => strip.nearest <= chart.distance) - 1 }
+}
+
+fn Mapped.go_around(edit self, direction: Int) {
+  for turn in 1..=@rows.size {
+    row = (@selected + turn * direction).floor_mod(@rows.size)
+    if @rows[row].letters.has('R') {
+      @selected = row
+      return
+    }
+  }
+}
+
+pub fn Mapped.press(edit self, key: MapPress) {
+  match key {
+    :farther => if @selected + 1 < @rows.size { @selected += 1 }
+    :nearer => if @selected > 0 { @selected -= 1 }
+    :ten_farther => for _ in 0..10 { @press(:farther) }
+    :ten_nearer => for _ in 0..10 { @press(:nearer) }
+    :next => @go_around(1)
+    :previous => @go_around(-1)
+    :widest => if widest(@rows) is some(opening) { @selected = opening.row }
+    :swap => {
+      @chart.press(:swap)
+      self = Mapped.new(@chart)
+    }
+  }
+}
+
+pub fn Mapped.findings(self) -> List<Text> {
+  var lines: List<Text> = [distances_line(@rows)]
+  if widest_line(@rows, @chart.right) is some(line) { lines.push(line) }
+  lines + [Chart { ..@chart, distance: @rows[@selected].farthest }.openings_line()]
+}
+
+// The chart that Enter leads to.
+pub fn Mapped.entered(self) -> Chart {
+  strip = @rows[@selected]
+  is_held = strip.nearest <= @chart.distance <= strip.farthest
+  Chart.new(@chart.left, @chart.right, if is_held { @chart.distance } else { strip.nearest })
 }

@@ -1,10 +1,17 @@
 // The map as a designer meets it, through the keys and the whole screen.
+import random
 import extra/term_ui as ui
 import ./app { App }
 import ./bout { Bout }
+import ./chart_model { Chart }
+import ./map_model { MapPress, Mapped }
+import ./model { Fighter, Gap, bout_of, brawler, close_quarters }
 import ./moves_file
 import ./view { Screen }
 
+const up = "\x1b[A"
+const page_up = "\x1b[5~"
+const page_down = "\x1b[6~"
 const down = "\x1b[B"
 const escape = "\x1b"
 const right = "\x1b[C"
@@ -83,9 +90,96 @@ test "findings that don't fit end in an ellipsis" {
   expect findings(after(sealed(), "m", (40, 24))).all(line => line.ends_with("…"))
 }
 
+test "the arrows move one row and the page keys ten, and they stop at the ends" {
+  all_labels = labels(after(flowing(), "m"))
+  expect selected(after(flowing(), "m{up}")) == "169"
+  expect selected(after(flowing(), "m{page_up.repeat(3)}{up}")) == "235 and up"
+  expect selected(after(flowing(), "m{page_down.repeat(3)}{down}")) == "0 to 10"
+  expect selected(after(flowing(), "m{page_up.repeat(3)}{page_down}")) == all_labels[10]
+  expect selected(after(flowing(), "m{page_down.repeat(3)}{page_up}{down}")) == all_labels[13]
+}
+
+test "at 80 by 24, the selected row is always in sight" {
+  for row, label in labels(after(flowing(), "m")) {
+    expect selected(after(flowing(), "m{page_up.repeat(3)}{down.repeat(row)}", (80, 24))) == label
+  }
+}
+
+fn is_chart_at(lines: [Text], distance: Int, outcome: Str) -> Bool {
+  lines[0].contains(" distance {distance} ") and lines.any(line => line.starts_with(outcome))
+}
+
+test "w selects the nearest of the widest openings, and Esc leaves it" {
+  expect selected(after(flowing(), "mw")) == "36 to 45"
+  expect is_chart_at(after(flowing(), "mw{escape}"), 150, "Offset +20:")
+}
+
+test "n selects the next farther row with an opening, and Enter charts its nearest distance" {
+  expect selected(after(sealed(), "mn")) == "175 to 184"
+  expect is_chart_at(
+    after(sealed(), "mn\r"),
+    175,
+    "Offset +21: an opening. Right lands first on frame 29, during overhead.",
+  )
+}
+
+test "p passes over a row that has only trades" {
+  expect selected(after(sealed(), "m{down}")) == "155 to 159"
+  expect selected(after(sealed(), "mp")) == "61 to 154"
+  expect is_chart_at(after(sealed(), "mp\r"), 61, "Offset -8:")
+}
+
+test "n and p go around at the ends" {
+  expect selected(after(sealed(207), "mn")) == "46 to 50"
+  expect after(sealed(207), "mnp") == after(sealed(207), "m")
+}
+
+test "Enter keeps a distance that the row holds, and the zoom, but goes to the first opening" {
+  expect is_chart_at(after(sealed(150), "m\r"), 150, "Offset -8:")
+  expect after(sealed(150), "++D{right}m{up}{down}\r") == after(sealed(150), "++")
+}
+
 test "Esc or m returns to the chart as it was" {
   before = each("", "++Dd{right}{down}")
-  expect after(flowing(), "{before}m{each(escape, "m")}") == after(flowing(), before)
+  expect after(flowing(), "{before}mwn{up}{each(escape, "m")}") == after(flowing(), before)
+}
+
+test "a change of fighters selects the chart's distance again, and a canceled list doesn't" {
+  expect selected(after(flowing(), "mw{each("s", "1\r", "2\r")}")) == "150 to 168"
+  expect after(flowing(), "mw2{down}{escape}") == after(flowing(), "mw")
+}
+
+fn compare_with_model(one: Fighter, other: Fighter, gap: Int, keys: [MapPress]) {
+  screen = Screen { app: App.new(bout_of(one, other, gap)), sequences: [] }
+  var expected = Mapped.new(Chart.new(one, other, gap)), typed = "m"
+  for key in keys {
+    typed.add(key.bytes)
+    expected.press(key)
+    lines = after(screen, typed, (160, 24))
+    expect selected(lines) == expected.rows[expected.selected].label()
+    expect findings(lines) == expected.findings()
+  }
+
+  for (key, chart) in [("\r", expected.entered()), ("m", expected.chart)] {
+    expect is_chart_at(after(screen, typed + key), chart.distance, chart.outcome_line())
+  }
+}
+
+type MapPresses = List<MapPress> where it.size <= 6
+
+test "after any keys, the selected row, the findings and the way out are the model's" (
+  one: Fighter,
+  other: Fighter,
+  gap: Gap,
+  keys: MapPresses,
+) {
+  compare_with_model(one, other, gap, keys)
+}
+
+test "a session in the map at close quarters follows the model" {
+  var rng = random.new(each(0..10))
+  keys = List.filled_by(12, _ => MapPress.all[rng.below(MapPress.all.size)])
+  compare_with_model(brawler(edit rng), brawler(edit rng), close_quarters, keys)
 }
 
 test "the chart's other keys do nothing in the map" {
@@ -150,6 +244,12 @@ test "an opening that's one unit wide has its own row" {
   ]
   expect findings(after(wall_against("poke"), "ms"))
     == ["No opening at any distance. Only trades at 0 to 59.", "No opening at this distance."]
+}
+
+test "with no opening, n, p and w do nothing" {
+  keys = "ms{each("", down, page_down)}"
+  expect after(wall_against("poke"), keys + each("n", "p", "w"))
+    == after(wall_against("poke"), keys)
 }
 
 test "fighters who never meet have one row" {

@@ -19,7 +19,7 @@ const long_step = 10
 const min_list_width = 23
 
 const key_hints = "←→ cursor  a d slide  ↑↓ distance  + - zoom  1 2 fighters  m map  ? more  q quit"
-const map_key_hints = "m chart  ? more  q quit"
+const map_key_hints = "↑↓ select  n p openings  w widest  Enter chart it  Esc back  ? more  q quit"
 
 const help = """
   ← →    Move the cursor a frame, or ten with Shift
@@ -30,7 +30,9 @@ const help = """
   + - 0  Zoom in, out, or to the whole chart
   1 2    Choose the left or right fighter's sequence
   s      Swap the fighters
-  m      Map the openings at every distance
+  m      Map the openings at every distance, or go back.
+         There, ↑ ↓ PgUp PgDn n p select a row, w the one
+         with the widest opening, and Enter charts it
 
   █ striking   ░ vulnerable   X a hit
   ─ can't be hit   · waiting, and vulnerable
@@ -51,7 +53,7 @@ pub data Screen {
 pub fn show(edit screen: Screen) {
   if screen.survey is some(survey) {
     map(survey)
-    if ui.is_pressed(:escape) or ui.is_pressed(:char('m')) { screen.survey = none }
+    screen.handle_map_keys()
   } else {
     ui.with_size((columns, _) => {
       chart(screen.app, columns)
@@ -186,4 +188,21 @@ fn handle_keys(edit app: App, columns: Int) {
   if ui.is_pressed(:char('+')) or ui.is_pressed(:char('=')) { app.zoom_in(columns) }
   if ui.is_pressed(:char('-')) { app.zoom_out(columns) }
   if ui.is_pressed(:char('0')) { app.zoom_to_fit() }
+}
+
+fn Screen.handle_map_keys(edit self) {
+  edit survey = @survey else return
+  if ui.is_pressed(:up) { survey.move(1) }
+  if ui.is_pressed(:down) { survey.move(-1) }
+  if ui.is_pressed(:page_up) { survey.move(long_step) }
+  if ui.is_pressed(:page_down) { survey.move(-long_step) }
+  if ui.is_pressed(:char('n')) { survey.next_opening() }
+  if ui.is_pressed(:char('p')) { survey.previous_opening() }
+  if ui.is_pressed(:char('w')) { survey.select_widest() }
+  if ui.is_pressed(:enter) {
+    @app.choose(survey.selected_bout())
+    @survey = none
+  }
+
+  if ui.is_pressed(:escape) or ui.is_pressed(:char('m')) { @survey = none }
 }
