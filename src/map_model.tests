@@ -53,6 +53,12 @@ pub fn distances_line(rows: [Strip]) -> Text {
   line
 }
 
+pub fn list_entry(rows: [Strip]) -> Text {
+  if open_at(rows) != "" { return "Open at {open_at(rows)}" }
+  if only_trades_at(rows) != "" { return "Only trades at {only_trades_at(rows)}" }
+  "No opening"
+}
+
 // `start` counts from the band's first letter.
 pub data Widest { row: Int, start: Int, width: Int }
 

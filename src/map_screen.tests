@@ -202,6 +202,28 @@ test "the map follows a fighter who is chosen from a list" {
   expect after(flowing(), "dm{choice}m") == after(flowing(), choice)
 }
 
+// Returns a dialog's lines, with one space between words.
+fn dialog(lines: [Text]) -> List<Text> {
+  lines.filter_map(line => (try line.split_text("│").get(1)).words().list().join(" "))
+}
+
+test "a list opened from the map covers every distance" {
+  sealed_and_jab = start("sealed-staff", "jab", 150)
+  expect dialog(after(sealed_and_jab, "m2", (80, 24)))[..7] == [
+    "Sequence At any distance",
+    "flowing-staff Open at 16 to 264",
+    "jab Open at 11 to 119",
+    "sealed-staff Open at 16 to 264",
+    "front-kick Open at 46 to 154, 175 to 209",
+    "rising-palm Open at 16 to 169",
+    "unguarded-jab Open at 11 to 119",
+  ]
+
+  chosen = after(sealed_and_jab, "m2{down.repeat(3)}\r")
+  expect chosen[0].contains("Right: rising-palm") and rows(chosen).size == 26
+  expect dialog(after(sealed_and_jab, "mm2"))[0] == "Sequence At this distance"
+}
+
 test "the help mentions the map, and Esc closes it without leaving the map" {
   expect after(flowing(), "m?", (80, 24)).any(line => line.contains("m      Map the openings"))
   expect after(flowing(), "m?{escape}") == after(flowing(), "m")
@@ -244,6 +266,11 @@ test "an opening that's one unit wide has its own row" {
   ]
   expect findings(after(wall_against("poke"), "ms"))
     == ["No opening at any distance. Only trades at 0 to 59.", "No opening at this distance."]
+}
+
+test "a list gives a sequence's trades only if it has no opening" {
+  expect dialog(after(wall_against("poke"), "m2"))[1..4]
+    == ["wall Only trades at 0 to 59", "poke Open at 60", "bow No opening"]
 }
 
 test "with no opening, n, p and w do nothing" {

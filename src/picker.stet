@@ -4,42 +4,59 @@ import extra/term_ui as ui
 import extra/tui
 import ./band { Band, is_opening }
 import ./bout { Bout }
+import ./distance_map { DistanceMap }
 import ./palette { Side, muted }
 import ./report
 import ./sequence { Sequence }
 
-type Choice { name: Text, bout: Bout, findings: Text }
-  // A row's findings are about the bout that choosing it starts.
-  claim @findings == findings_for(@bout)
+// What the findings cover: the chart's distance, or all of them in a list opened from the map.
+pub table Scope | title: Str {
+  this_distance | "At this distance"
+  any_distance  | "At any distance"
+}
 
-pub type Picker { side: Side, choices: List<Choice>, selected: Size }
+type Choice { name: Text, bout: Bout, scope: Scope, findings: Text }
+  // A row's findings are about the bout that choosing it starts.
+  claim @findings == findings_for(@bout, @scope)
+
+pub type Picker { side: Side, scope: Scope, choices: List<Choice>, selected: Size }
 
 pub type Answer = undecided | canceled | chosen(Bout)
 
 const min_width = 60
 
-// The border, the padding, the gap between the columns and the scrollbar.
-const trim_width = 7
+// The gap between the columns and the scrollbar, and then those with the border and the padding.
+const table_trim_width = 3
+const trim_width = table_trim_width + 4
 
-const columns = [
-  ui.TableColumn { title: "Sequence" },
-  ui.TableColumn { title: "At this distance", width: :fit },
-]
+// Findings up to this wide, which include any counts, are never cut short to make room for names.
+const min_findings_width = 40
 
-fn findings_for(bout: Bout) -> Text {
-  claim result.starts_with("No opening") == every offset: Int { not is_opening(bout, offset) }
+fn findings_for(bout: Bout, scope: Scope) -> Text {
+  claim if scope is :this_distance {
+    result.starts_with("No opening") == every offset: Int { not is_opening(bout, offset) }
+  }
 
-  report.counts(Band.new(bout))
+  match scope {
+    :this_distance => report.counts(Band.new(bout))
+    :any_distance => report.worst_distances(DistanceMap.new(bout))
+  }
 }
 
-pub fn Picker.new(side: Side, current: Bout, sequences: [Frozen<Sequence>]) -> Picker {
+pub fn Picker.new(
+  side: Side,
+  current: Bout,
+  sequences: [Frozen<Sequence>],
+  scope: Scope = :this_distance,
+) -> Picker {
   // Each row puts its sequence on this side, and keeps the opponent and the distance.
-  claim result.choices.size == sequences.size
+  claim result.choices.size == sequences.size and result.scope == scope
   claim every row, choice in result.choices {
     choice.name == sequences[row].name
       and choice.bout.left == (if side is :left { sequences[row] } else { current.left })
       and choice.bout.right == (if side is :right { sequences[row] } else { current.right })
       and choice.bout.distance == current.distance
+      and choice.scope == scope
   }
 
   choices = sequences.map(sequence => {
@@ -48,39 +65,36 @@ pub fn Picker.new(side: Side, current: Bout, sequences: [Frozen<Sequence>]) -> P
       :right => Bout { ..current, right: sequence }
     }
 
-    Choice { name: sequence.name, bout, findings: findings_for(bout) }
+    Choice { name: sequence.name, bout, scope, findings: findings_for(bout, scope) }
   })
 
   current_name = if side is :left { current.left.name } else { current.right.name }
   selected = choices.find_where(choice => choice.name == current_name)
     else panic("both fighters come from the file")
-  Picker { side, choices, selected }
+  Picker { side, scope, choices, selected }
 }
 
-// Fits every name, since two may differ only at the end. A narrower screen cuts the names short.
-fn Picker.width(self) -> Int {
-  var names = 0, findings = columns[1].title.size
+// Returns the room that the longest name needs, and the longest findings.
+fn Picker.widths(self) -> (Int, Int) {
+  var names = 0, findings = @scope.title.size
   for choice in @choices {
     names = max(names, tui.display_width(choice.name))
     findings = max(findings, choice.findings.size)
   }
 
-  max(min_width, names + findings + trim_width)
+  (names, findings)
 }
 
+// Fits every name, since two may differ only at the end. A narrower screen cuts long lists of
+// distances short, and then the names.
 pub fn Picker.show(edit self) -> Answer {
+  (names, findings) = @widths()
+  width = max(min_width, names + findings + trim_width)
   var answer = Answer.undecided
-  ui.dialog("picker", "{@side.title} fighter", width: :fixed(@width()), () => {
-    @selected = ui.table_list(
-      "choices",
-      columns,
-      @choices.size,
-      @selected,
-      height: :at_most(14),
-      (row, column) => ui.label(
-        if column == 0 { @choices[row].name } else { @choices[row].findings }
-      ),
-    )
+  ui.dialog("picker", "{@side.title} fighter", width: :fixed(width), () => {
+    ui.with_size(height: :fit, (columns, _) => {
+      @show_choices(max(columns - names - table_trim_width, min_findings_width))
+    })
 
     ui.label("↑↓ select  Enter choose  Esc cancel", style: muted)
     if ui.is_pressed(:enter) { answer = :chosen(@choices[@selected].bout) }
@@ -88,4 +102,22 @@ pub fn Picker.show(edit self) -> Answer {
   })
 
   answer
+}
+
+fn Picker.show_choices(edit self, findings_width: Size) {
+  columns = [
+    ui.TableColumn { title: "Sequence" },
+    ui.TableColumn { title: @scope.title, width: :at_most(findings_width) },
+  ]
+
+  @selected = ui.table_list(
+    "choices",
+    columns,
+    @choices.size,
+    @selected,
+    height: :at_most(14),
+    (row, column) => ui.label(
+      if column == 0 { @choices[row].name } else { @choices[row].findings }
+    ),
+  )
 }

@@ -1,6 +1,8 @@
 import random
 import extra/tui
+import ./map_model { list_entry, strips }
 import ./model { Fighter, Gap, brawler, close_quarters, counts, dodge, poke }
+import ./moves_file
 
 const up = "\x1b[A"
 const down = "\x1b[B"
@@ -89,4 +91,39 @@ test "every row can be chosen, and shows its counts and any name that there's ro
     expect answer_after(opened, "{down.repeat(row)}\r")
       == :chosen(Bout { ..current, right: sequences[row] })
   }
+}
+
+test "at any distance, each row has the model's findings for its own side" {
+  var rng = random.new(each(0..10))
+  fighters = List.filled_by(3, _ => brawler(edit rng))
+  sequences = List.filled_by(fighters.size, row => fighters[row].sequence("row-{row}"))
+  current = Bout { left: sequences[0], right: sequences[1], distance: close_quarters }
+  side = each(Side.all)
+  lines = lines_of(Picker.new(side, current, sequences, :any_distance))
+  for row, fighter in fighters {
+    rows = if side is :left { strips(fighter, fighters[1]) } else { strips(fighters[0], fighter) }
+    expect lines.has("row-{row} {list_entry(rows)}")
+  }
+}
+
+test "a long list of distances is cut short, and leaves room for the names" {
+  name = each("hop", "monk_staff_flowing_combo_heavy_01")
+  library = moves_file.parse("""
+    stance guard
+    move stand
+      frames 1
+        vulnerable 0 0 1 1
+    move hop
+      frames 1 step 1000
+        strike 0 0 1 1
+    sequence post from guard
+      play stand
+    sequence {name} from guard
+      play{" hop".repeat(30)}
+    """)
+
+  current = Bout { left: library.sequences[0], right: library.sequences[0], distance: 0 }
+  lines = lines_of(Picker.new(:right, current, library.sequences, :any_distance))
+  expect lines.any(line => line.starts_with("{name} Open at 1001, 2001, ") and line.ends_with("…"))
+  expect lines.has("post No opening")
 }

@@ -111,6 +111,14 @@ pub fn open_distances(map: DistanceMap) -> Text {
   text
 }
 
+// One sequence's findings, in a list that's opened from the map.
+pub fn worst_distances(map: DistanceMap) -> Text {
+  open = map.distances(:open)
+  if not open.is_empty() { return "Open at {spans(open)}" }
+  trades = map.distances(:only_trades)
+  if trades.is_empty() { "No opening" } else { "Only trades at {spans(trades)}" }
+}
+
 pub fn widest_opening(map: DistanceMap) -> Text? {
   widest = try map.widest_opening()
   frames = widest.offsets.width().with_noun("frame")

@@ -5,7 +5,7 @@ import ./app { App }
 import ./bout { Bout }
 import ./map_rows
 import ./palette { Side, muted, verdict_color }
-import ./picker { Picker }
+import ./picker { Picker, Scope }
 import ./report
 import ./sequence { Pose, Sequence }
 import ./stage { Scene }
@@ -86,7 +86,10 @@ fn Screen.follow_fighters(edit self) {
   if @survey is not none { @survey = Survey.new(@app.bout()) }
 }
 
-fn Screen.open_picker(edit self, side: Side) { @picker = Picker.new(side, @app.bout(), @sequences) }
+fn Screen.open_picker(edit self, side: Side) {
+  scope: Scope = if @survey is none { :this_distance } else { :any_distance }
+  @picker = Picker.new(side, @app.bout(), @sequences, scope)
+}
 
 fn Screen.show_picker(edit self) {
   edit open = @picker else return
