@@ -2,7 +2,7 @@
 import ./band { Band, Stretch }
 import ./bout { Bout }
 import ./geometry { Span, endless }
-import ./profile { Profile }
+import ./profile { Profile, Zone }
 
 // `widest` is the earliest of the band's widest openings.
 pub data Row { distances: Span, widest: Stretch?, has_trade: Bool }
@@ -33,31 +33,34 @@ pub type DistanceMap {
 pub fn DistanceMap.new(bout: Bout) -> DistanceMap {
   count = bout.right.length + 1 + bout.left.length
   profiles = List.filled_by(count, i => Profile.new(bout, i - bout.right.length))
-  var rows = List<Row>(), nearest = 0
+  var rows = List<Row>(), nearest = 0, zones = profiles.map(profile => profile.zone_at(0))
   loop {
-    farthest = end_of_row(profiles, nearest)
-    rows.push(Row.new(Span { nearest, farthest }, band_from(profiles, bout.at(nearest))))
+    farthest = end_of_row(zones)
+    band = Band.of(bout.at(nearest), zones.map(zone => zone.verdict))
+    rows.push(Row.new(Span { nearest, farthest }, band))
     if farthest == endless { return DistanceMap { bout, rows, profiles } }
     nearest = farthest + 1
+
+    // Most offsets stay in their zone, and looking them all up again would be far slower.
+    for at, profile in profiles {
+      if zones[at].farthest < nearest { zones[at] = profile.zone_at(nearest) }
+    }
   }
 }
 
 // A row ends just before any offset's verdict changes.
-fn end_of_row(profiles: [Profile], nearest: Int) -> Int {
+fn end_of_row(zones: [Zone]) -> Int {
   var farthest = endless
-  for profile in profiles { farthest = min(farthest, profile.zone_at(nearest).farthest) }
+  for zone in zones { farthest = min(farthest, zone.farthest) }
   farthest
-}
-
-fn band_from(profiles: [Profile], bout: Bout) -> Band {
-  Band.of(bout, profiles.map(profile => profile.zone_at(bout.distance).verdict))
 }
 
 // Returns the band that's shown for a row.
 pub fn DistanceMap.band(self, row: Int) -> Band {
   require 0 <= row < @rows.size
 
-  band_from(@profiles, @bout.at(@rows[row].distances.nearest))
+  distance = @rows[row].distances.nearest
+  Band.of(@bout.at(distance), @profiles.map(profile => profile.zone_at(distance).verdict))
 }
 
 pub fn DistanceMap.row_at(self, distance: Int) -> Int {
