@@ -233,6 +233,27 @@ test "the map is drawn at any size" (columns: u8, lines: u8) {
   _ = after(sealed(), "m2", (Int(columns), Int(lines)))
 }
 
+// Multiplies every rectangle's numbers, every step and the distance by a million.
+fn in_tiny_units(line: Str) -> Text {
+  match line.words().list() {
+    ["vulnerable" | "strike" | "distance", ..] => line.words()
+      .map(word => if word.to_int() is some(length) { "{length * 1_000_000}" } else { "{word}" })
+      .join(" ")
+    ["frames", _, "step", _] => "{line}000000"
+    else => "{line}"
+  }
+}
+
+test "lengths a million times larger give the same rows, to the unit" {
+  file = moves_file.sample.lines().map(line => in_tiny_units(line)).join("\n")
+  lines = after(start("sealed-staff", "front-kick", 150_000_000, file), "m")
+  expect rows(lines).map(row => row.band) == rows(after(sealed(), "m")).map(row => row.band)
+  expect rows(lines).size == 21
+  expect findings(lines)[0]
+    == "Open at 45000001 to 154999999, 175000000 to 209999999. "
+      + "Only trades at 155000000 to 174999999, 210000000 to 214999999."
+}
+
 // The poke reaches just one unit further than the push.
 const one_unit = """
   stance guard

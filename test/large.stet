@@ -14,6 +14,18 @@ fn a_minute_each() -> Text {
   text + "sequence long from ready\nplay{" swing".repeat(180)}\n"
 }
 
+// The same in tiny units, with a step on every frame, which gives the map thousands of rows.
+fn a_minute_of_walking() -> Text {
+  body = "vulnerable -20000000 0 40000000 140000000\n"
+  var text = "stance ready\n{body}move swing\n"
+  for frame in 0..20 {
+    text.add("frames 1 step 2000000\n{body}")
+    if frame >= 15 { text.add("strike 20000000 100000000 50000000 10000000\n") }
+  }
+
+  text + "sequence long from ready\nplay{" swing".repeat(180)}\n"
+}
+
 // The reply strikes on one frame, and the other fighter can be hit on just one, so there's one
 // opening among 196,609 offsets.
 const largest_numbers = """
@@ -41,11 +53,18 @@ fn main() {
     ("", "Left: long, 3,600 frames"),
     ("D", "Offset +10: nobody lands."),
     ("s", "Offset -10: nobody lands."),
+    ("m", "Open at 1 to 89."),
+  ])
+
+  driver.play(a_minute_of_walking(), [
+    ("", "Left: long, 3,600 frames"),
+    ("m", "Open at 34000001 to 14479999999. Only trades at 14480000000 to 14489999999."),
   ])
 
   driver.play(largest_numbers, [
     ("", "1 opening at this distance. Open: -1."),
     ("++++++++++++++++++++d", "Offset 0: nobody lands."),
     ("n", "Offset -1: an opening. Right lands first on frame 65535, during slip."),
+    ("m", "Open at 0 to 4294967292."),
   ])
 }
