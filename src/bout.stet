@@ -119,7 +119,13 @@ pub fn Bout.landings(self, offset: Int, frame: Int) -> (Bool, Bool) {
   (is_hit(left, right, @distance), is_hit(right, left, @distance))
 }
 
-spec fn lands(attacker: Sequence, defender: Sequence, distance: Int, lag: Int, frame: Int) -> Bool {
+pub spec fn lands(
+  attacker: Sequence,
+  defender: Sequence,
+  distance: Int,
+  lag: Int,
+  frame: Int,
+) -> Bool {
   hits(pose_of(attacker, frame), pose_of(defender, frame - lag), distance)
 }
 

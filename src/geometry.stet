@@ -61,10 +61,30 @@ pub data Span { nearest: Int, farthest: Int }
 // The `farthest` of a span that has no end.
 pub const endless = Int.max_value()
 
+pub spec fn includes(span: Span, distance: Int) -> Bool {
+  span.nearest <= distance <= span.farthest
+}
+
+pub spec fn overlap(own: Rect, other: Rect, distance: Int) -> Bool {
+  any x: Int, y: Int { share(own, other, distance, x, y) }
+}
+
 pub fn Span.has(self, distance: Int) -> Bool { @nearest <= distance <= @farthest }
 
 // Returns the distances from which this area overlaps one of an opponent who faces its owner.
 pub fn Rect.reach(self, other: Rect) -> Span? {
+  claim every distance: Int {
+    (result is some(span) and includes(span, distance)) == overlap(self, other, distance)
+  }
+
+  prove every distance: Int {
+    if @bottom < other.top
+        and other.bottom < @top
+        and @left + other.left < distance < @right + other.right {
+      share(self, other, distance, max(@left, distance - other.right), max(@bottom, other.bottom))
+    }
+  }
+
   if @top <= other.bottom or other.top <= @bottom { return none }
   Span { nearest: @left + other.left + 1, farthest: @right + other.right - 1 }
 }

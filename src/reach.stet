@@ -1,10 +1,11 @@
 // When one fighter first lands on the other, at every distance. It looks only at the distances
 // where a hit begins or ends, so the size of the game's units doesn't matter.
-import ./geometry { Span, endless }
+import ./bout { hits, lands }
+import ./geometry { Span, endless, includes, overlap }
 import ./sequence { Pose, Sequence }
 
 // On the attacker's own `frame`, a strike lies on a vulnerable area from these distances.
-data Contact { frame: Int, distances: Span }
+pub data Contact { frame: Int, distances: Span }
 
 // None of the first `skipped` contacts is made at any distance from the current one to `farthest`.
 data Bookmark { skipped: Size, farthest: Int }
@@ -12,41 +13,166 @@ data Bookmark { skipped: Size, farthest: Int }
 // A search that moves outward from distance 0. The contacts are in the order of their frames. The
 // bookmarks save it from reading them all again at each distance, which would make a fighter who
 // keeps walking slow to map.
-pub type Reach { contacts: List<Contact>, bookmarks: List<Bookmark> = [], distance: Int = 0 }
+pub type Reach {
+  pub readonly contacts: List<Contact>,
+  pub readonly distance: Int = 0,
+  bookmarks: List<Bookmark> = [],
+}
+  claim are_in_order(@contacts)
+  claim every bookmark in @bookmarks { is_valid(bookmark, @contacts, @distance) }
+
+spec fn are_in_order(contacts: [Contact]) -> Bool {
+  every i in 0..contacts.size, j in 0..i { contacts[j].frame <= contacts[i].frame }
+}
+
+spec fn is_valid(bookmark: Bookmark, contacts: [Contact], distance: Int) -> Bool {
+  bookmark.skipped <= contacts.size and every at in 0..bookmark.skipped {
+    is_outside(contacts[at].distances, distance, bookmark.farthest)
+  }
+}
+
+spec fn is_outside(span: Span, nearest: Int, farthest: Int) -> Bool {
+  span.farthest < nearest or span.nearest > farthest
+}
+
+// Whether a contact is made from this distance, on this frame or an earlier one.
+pub spec fn is_made_by(contacts: [Contact], distance: Int, frame: Int) -> Bool {
+  any contact in contacts {
+    contact.frame <= frame and includes(contact.distances, distance)
+  }
+}
+
+spec fn are_real(contacts: [Contact], attacker: Sequence, defender: Sequence, lag: Int) -> Bool {
+  every contact in contacts, distance: Int {
+    if includes(contact.distances, distance) {
+      lands(attacker, defender, distance, lag, contact.frame)
+    }
+  }
+}
+
+// Each contact is a hit, and each hit is a contact or comes after one.
+pub spec fn are_contacts(
+  contacts: [Contact],
+  attacker: Sequence,
+  defender: Sequence,
+  lag: Int,
+) -> Bool {
+  are_real(contacts, attacker, defender, lag) and every distance: Int, frame: Int {
+    if lands(attacker, defender, distance, lag, frame) { is_made_by(contacts, distance, frame) }
+  }
+}
 
 // The attacker's first hit, or none, which is the same out to the distance `farthest`.
 pub data FirstHit { frame: Int?, farthest: Int }
 
 // The defender starts `lag` frames after the attacker.
 pub fn Reach.new(attacker: Sequence, defender: Sequence, lag: Int) -> Reach {
+  claim result.distance == 0 and are_contacts(result.contacts, attacker, defender, lag)
+
   var contacts = List<Contact>()
-  for phase in attacker.phases {
+  for at, phase in attacker.phases {
+    invariant are_in_order(contacts) and are_real(contacts, attacker, defender, lag)
+    invariant every contact in contacts { at > 0 and contact.frame < attacker.phases[at - 1].end }
+    invariant every distance: Int, earlier: Int {
+      if at == 0 and earlier < 0 or at > 0 and earlier < attacker.phases[at - 1].end {
+        if lands(attacker, defender, distance, lag, earlier) {
+          is_made_by(contacts, distance, earlier)
+        }
+      }
+    }
+
     if phase.pose.strikes.is_empty() { continue }
     var frame = phase.start
     while frame < phase.end {
+      invariant frame >= phase.start
+      invariant are_in_order(contacts) and are_real(contacts, attacker, defender, lag)
+      invariant every contact in contacts { contact.frame < min(frame, phase.end) }
+      invariant every distance: Int, earlier: Int {
+        if earlier < min(frame, phase.end) and lands(attacker, defender, distance, lag, earlier) {
+          is_made_by(contacts, distance, earlier)
+        }
+      }
+
       add_contacts(edit contacts, frame, phase.pose, defender.pose_on(frame - lag))
-      frame = (defender.next_change(frame - lag) else break) + lag
+      frame = if defender.next_change(frame - lag) is some(change) {
+        change + lag
+      } else {
+        phase.end
+      }
     }
   }
 
   Reach { contacts }
 }
 
+// Whether `contacts` is `earlier`, and then only hits of this attack on this frame.
+spec fn only_adds_hits(
+  contacts: [Contact],
+  earlier: [Contact],
+  frame: Int,
+  attack: Pose,
+  target: Pose,
+) -> Bool {
+  contacts.size >= earlier.size
+    and every at, contact in earlier { contacts[at] == contact }
+    and every at in earlier.size..contacts.size {
+      contacts[at].frame == frame and every distance: Int {
+        if includes(contacts[at].distances, distance) { hits(attack, target, distance) }
+      }
+    }
+}
+
 fn add_contacts(edit contacts: List<Contact>, frame: Int, attack: Pose, target: Pose) {
-  for strike in attack.strikes {
-    for area in target.vulnerable {
+  claim only_adds_hits(contacts, old contacts, frame, attack, target)
+  claim every distance: Int {
+    if hits(attack, target, distance) { is_made_by(contacts, distance, frame) }
+  }
+
+  for at, strike in attack.strikes {
+    invariant only_adds_hits(contacts, old contacts, frame, attack, target)
+    invariant every i in 0..at, area in target.vulnerable, distance: Int {
+      if overlap(attack.strikes[i], area, distance) { is_made_by(contacts, distance, frame) }
+    }
+
+    for tried, area in target.vulnerable {
+      invariant only_adds_hits(contacts, old contacts, frame, attack, target)
+      invariant every i in 0..=at, j in 0..target.vulnerable.size, distance: Int {
+        if (i < at or j < tried) and overlap(attack.strikes[i], target.vulnerable[j], distance) {
+          is_made_by(contacts, distance, frame)
+        }
+      }
+
       if strike.reach(area) is some(distances) { contacts.push(Contact { frame, distances }) }
     }
   }
 }
 
+// Whether `first` is the frame of the earliest contact from this distance, or none if there's none.
+pub spec fn is_first_contact(contacts: [Contact], distance: Int, first: Int?) -> Bool {
+  match first {
+    none => every contact in contacts { not includes(contact.distances, distance) }
+    some(frame) => any contact in contacts {
+      contact.frame == frame and includes(contact.distances, distance)
+    }
+      and every contact in contacts {
+        if includes(contact.distances, distance) { frame <= contact.frame }
+      }
+  }
+}
+
 pub fn Reach.first_hit(edit self, distance: Int) -> FirstHit {
   require distance >= @distance
+  claim @contacts == old @contacts and @distance == distance and result.farthest >= distance
+  claim every same in distance..=result.farthest { is_first_contact(@contacts, same, result.frame) }
 
   @distance = distance
   start = @resume()
   var farthest = start.farthest
   for at in start.skipped..@contacts.size {
+    invariant farthest >= distance
+    invariant every bookmark in @bookmarks { is_valid(bookmark, @contacts, distance) }
+    invariant every i in 0..at { is_outside(@contacts[i].distances, distance, farthest) }
+
     Contact { frame, distances } = @contacts[at]
     if distances.farthest < distance or distances.nearest > farthest { continue }
     @bookmarks.push(Bookmark { skipped: at, farthest })
@@ -64,6 +190,9 @@ pub fn Reach.first_hit(edit self, distance: Int) -> FirstHit {
 
 // Takes the latest bookmark that the search hasn't moved beyond.
 fn Reach.resume(edit self) -> Bookmark {
+  claim result.farthest >= @distance and is_valid(result, @contacts, @distance)
+  claim @contacts == old @contacts and @distance == old @distance
+
   while @bookmarks.pop() is some(bookmark) {
     if bookmark.farthest >= @distance { return bookmark }
   }
