@@ -35,7 +35,7 @@ spec fn right_is_first(bout: Bout, offset: Int, frame: Int) -> Bool {
     and not left_lands(bout, offset, frame)
 }
 
-spec fn is_verdict(bout: Bout, offset: Int, verdict: Verdict) -> Bool {
+pub spec fn is_verdict(bout: Bout, offset: Int, verdict: Verdict) -> Bool {
   match verdict {
     :opening => is_opening(bout, offset)
     :trade => any frame: Int {
@@ -56,6 +56,22 @@ spec fn is_verdict(bout: Bout, offset: Int, verdict: Verdict) -> Bool {
       not left_lands(bout, offset, frame) and not right_lands(bout, offset, frame)
     }
   }
+}
+
+// An offset has only one verdict.
+pub spec fn verdict_of(bout: Bout, offset: Int) -> Verdict {
+  claim every verdict: Verdict {
+    if is_verdict(bout, offset, verdict) { result == verdict }
+  }
+
+  claim (result is :opening) == is_opening(bout, offset)
+  claim (result is :trade) == is_verdict(bout, offset, :trade)
+
+  if is_verdict(bout, offset, :opening) { return :opening }
+  if is_verdict(bout, offset, :trade) { return :trade }
+  if is_verdict(bout, offset, :left_interrupts) { return :left_interrupts }
+  if is_verdict(bout, offset, :right_hits_stance) { return :right_hits_stance }
+  if is_verdict(bout, offset, :left_hits_stance) { :left_hits_stance } else { :miss }
 }
 
 fn judge(bout: Bout, offset: Int) -> Verdict {
@@ -93,7 +109,14 @@ pub fn Band.new(bout: Bout) -> Band {
 }
 
 // Makes a band from verdicts that are already known.
-pub fn Band.of(bout: Bout, take verdicts: List<Verdict>) -> Band { Band { bout, verdicts } }
+pub fn Band.of(bout: Bout, take verdicts: List<Verdict>) -> Band {
+  proved require verdicts.size == bout.right.length + 1 + bout.left.length
+  proved require every i, verdict in verdicts { is_verdict(bout, i - bout.right.length, verdict) }
+  claim identical(result.bout, bout)
+
+  prove every i, verdict in verdicts { verdict == verdict_of(bout, i - bout.right.length) }
+  Band { bout, verdicts }
+}
 
 pub fn Band.first(self) -> Int { -@bout.right.length }
 
@@ -171,6 +194,12 @@ pub fn Band.openings(self) -> List<Stretch> {
   claim are_apart(result)
 
   @stretches(:opening)
+}
+
+pub fn Band.has_trade(self) -> Bool {
+  claim result == any offset: Int { is_verdict(@bout, offset, :trade) }
+
+  @verdicts.has(:trade)
 }
 
 spec fn holds(band: Band, offset: Int, verdict: Verdict) -> Bool {
