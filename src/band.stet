@@ -74,6 +74,65 @@ pub spec fn verdict_of(bout: Bout, offset: Int) -> Verdict {
   if is_verdict(bout, offset, :left_hits_stance) { :left_hits_stance } else { :miss }
 }
 
+pub spec fn mirror_of(verdict: Verdict) -> Verdict {
+  match verdict {
+    :opening => :left_interrupts
+    :left_interrupts => :opening
+    :right_hits_stance => :left_hits_stance
+    :left_hits_stance => :right_hits_stance
+    :trade | :miss => verdict
+  }
+}
+
+// Whether frames can be counted from either fighter's start without overflow.
+pub spec fn is_countable(bout: Bout) -> Bool {
+  bout.left.length + bout.right.length < Int.max_value()
+}
+
+pub proof fn swapping_mirrors_the_verdict(bout: Bout, offset: Int) {
+  require is_countable(bout), -bout.right.length <= offset <= bout.left.length
+  claim verdict_of(bout.swapped(), -offset) == mirror_of(verdict_of(bout, offset))
+
+  prove every verdict: Verdict {
+    is_verdict(bout, offset, verdict) == is_verdict(bout.swapped(), -offset, mirror_of(verdict))
+  } by {
+    mirror_holds(bout, offset, verdict)
+    mirror_holds(bout.swapped(), -offset, mirror_of(verdict))
+  }
+}
+
+proof fn mirror_holds(bout: Bout, offset: Int, verdict: Verdict) {
+  require is_countable(bout), -bout.right.length <= offset <= bout.left.length
+  claim if is_verdict(bout, offset, verdict) {
+    is_verdict(bout.swapped(), -offset, mirror_of(verdict))
+  }
+
+  swapped = bout.swapped()
+  prove every frame: Int {
+    if left_lands(swapped, -offset, frame) {
+      0 <= frame < bout.right.length and right_lands(bout, offset, frame + offset)
+    }
+      and if right_lands(swapped, -offset, frame) {
+        0 <= frame + offset < bout.left.length and left_lands(bout, offset, frame + offset)
+      }
+  }
+
+  prove every frame: Int {
+    if left_lands(bout, offset, frame) {
+      0 <= frame < bout.left.length and right_lands(swapped, -offset, frame - offset)
+    }
+      and if right_lands(bout, offset, frame) {
+        0 <= frame - offset < bout.right.length and left_lands(swapped, -offset, frame - offset)
+      }
+  }
+
+  prove every frame: Int {
+    if nobody_lands_before(bout, offset, frame) {
+      nobody_lands_before(swapped, -offset, frame - offset)
+    }
+  }
+}
+
 fn judge(bout: Bout, offset: Int) -> Verdict {
   claim is_verdict(bout, offset, result)
   claim (result is :opening) == is_opening(bout, offset)

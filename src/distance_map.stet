@@ -1,5 +1,8 @@
 // The band at every distance, in rows of distances that share one.
-import ./band { Band, Stretch, is_opening, is_verdict, verdict_of }
+import ./band {
+  Band, Stretch, is_countable, is_opening, is_verdict, mirror_of, swapping_mirrors_the_verdict,
+  verdict_of,
+}
 import ./bout { Bout }
 import ./geometry { Span, endless, includes }
 import ./profile { Profile, Zone, is_zone_at }
@@ -176,9 +179,14 @@ proof fn same_band_has_same_findings(row: Row, bout: Bout, one: Int, other: Int)
 pub fn DistanceMap.band(self, row: Int) -> Band {
   require 0 <= row < @rows.size
   claim identical(result.bout, @bout.at(@rows[row].distances.nearest))
+  claim every offset in result.first()..=result.last(), distance: Int {
+    if includes(@rows[row].distances, distance) {
+      result.verdict(offset) == verdict_of(@bout.at(distance), offset)
+    }
+  }
 
-  distance = @rows[row].distances.nearest
-  Band.of(@bout.at(distance), @profiles.map(profile => profile.zone_at(distance).verdict))
+  nearest = @rows[row].distances.nearest
+  Band.of(@bout.at(nearest), @profiles.map(profile => profile.zone_at(nearest).verdict))
 }
 
 pub fn DistanceMap.row_at(self, distance: Int) -> Int {
@@ -193,6 +201,54 @@ pub proof fn the_map_has_the_charts_band(map: DistanceMap, distance: Int, offset
 
   claim map.band(map.row_at(distance)).verdict(offset)
     == Band.new(map.bout.at(distance)).verdict(offset)
+}
+
+// After a swap, the same distances share a row, and so the rows begin and end where they did.
+pub proof fn swapping_keeps_the_rows(map: DistanceMap, swapped: DistanceMap, distance: Int) {
+  require identical(swapped.bout, map.bout.swapped()), distance >= 0
+
+  claim swapped.rows[swapped.row_at(distance)].distances == map.rows[map.row_at(distance)].distances
+
+  prove every one in 0..=endless, other in 0..=endless {
+    is_same_band(map.bout.at(one), map.bout.at(other))
+      == is_same_band(swapped.bout.at(one), swapped.bout.at(other))
+  } by {
+    swapping_keeps_bands_alike(map.bout, one, other)
+  }
+}
+
+proof fn swapping_keeps_bands_alike(bout: Bout, one: Int, other: Int) {
+  require is_countable(bout)
+  claim if is_same_band(bout.swapped().at(one), bout.swapped().at(other)) {
+    is_same_band(bout.at(one), bout.at(other))
+  }
+
+  prove every offset in -bout.right.length..=bout.left.length {
+    verdict_of(bout.swapped().at(one), -offset) == mirror_of(verdict_of(bout.at(one), offset))
+      and verdict_of(bout.swapped().at(other), -offset)
+        == mirror_of(verdict_of(bout.at(other), offset))
+  } by {
+    swapping_mirrors_the_verdict(bout.at(one), offset)
+    swapping_mirrors_the_verdict(bout.at(other), offset)
+  }
+}
+
+pub proof fn swapping_mirrors_each_band(
+  map: DistanceMap,
+  swapped: DistanceMap,
+  distance: Int,
+  offset: Int,
+) {
+  require identical(swapped.bout, map.bout.swapped()), distance >= 0
+  require -map.bout.right.length <= offset <= map.bout.left.length
+
+  claim swapped.band(swapped.row_at(distance)).verdict(-offset)
+    == mirror_of(map.band(map.row_at(distance)).verdict(offset))
+
+  swapping_mirrors_the_verdict(map.bout.at(distance), offset)
+  prove map.band(map.row_at(distance)).verdict(offset) == verdict_of(map.bout.at(distance), offset)
+  prove swapped.band(swapped.row_at(distance)).verdict(-offset)
+    == verdict_of(swapped.bout.at(distance), -offset)
 }
 
 // Returns the positions of the rows that have an opening, nearest first.
@@ -249,10 +305,44 @@ pub fn DistanceMap.distances(self, risk: Risk) -> List<Span> {
 // An opening, with the row that it's in.
 pub data Opening { row: Int, offsets: Stretch }
 
-// Ties go to the nearest distance, and then the earliest offset.
+// No distance has a wider opening, and no nearer one has an opening as wide. At its own distance,
+// it's the earliest of its width.
+pub spec fn is_widest_of_all(map: DistanceMap, opening: Opening) -> Bool {
+  if not 0 <= opening.row < map.rows.size { return false }
+  nearest = map.rows[opening.row].distances.nearest
+  spread = opening.offsets.last - opening.offsets.first
+  is_widest(map.bout.at(nearest), opening.offsets)
+    and every distance in 0..=endless, first: Int, last: Int {
+      if is_all_open(map.bout.at(distance), first, last) {
+        last - first < spread or last - first == spread and distance >= nearest
+      }
+    }
+}
+
+pub spec fn is_ever_open(bout: Bout) -> Bool {
+  any distance in 0..=endless { is_open(bout.at(distance)) }
+}
+
 pub fn DistanceMap.widest_opening(self) -> Opening? {
+  claim (result is not none) == is_ever_open(@bout)
+  claim if result is some(opening) { is_widest_of_all(self, opening) }
+
+  prove every distance in 0..=endless { includes(@rows[@row_at(distance)].distances, distance) }
   var best: Opening? = none
   for at, row in @rows {
+    invariant if best is some(found) {
+      0 <= found.row < at and @rows[found.row].widest == found.offsets
+    }
+
+    invariant every i in 0..at {
+      if @rows[i].widest is some(other) {
+        best is some(found)
+          and (other.last - other.first < found.offsets.last - found.offsets.first
+            or other.last - other.first == found.offsets.last - found.offsets.first
+              and i >= found.row)
+      }
+    }
+
     offsets = row.widest else continue
     if best is some(nearer) and nearer.offsets.width() >= offsets.width() { continue }
     best = Opening { row: at, offsets }
