@@ -63,6 +63,10 @@ pub fn Axis.new(extent: Extent, zoom: Zoom, focus: Int) -> Axis {
 // Starts in column 0, and gives each frame one column. They share only if there isn't room for
 // that.
 pub fn Axis.compact(extent: Extent) -> Axis {
+  claim if extent.columns >= max_cell_columns {
+    every frame in extent.first..=extent.last { is_on_screen(result, frame, extent.columns) }
+  }
+
   zoom = Zoom { frames: extent.fitting_zoom().frames, columns: 1 }
   Axis { zoom, first_cell: zoom.cell_of(extent.first) }
 }

@@ -274,6 +274,7 @@ pub fn DistanceMap.distances(self, risk: Risk) -> List<Span> {
     result.any(span => includes(span, distance)) == (risk_of(@bout.at(distance)) == risk)
   }
 
+  claim if risk is :open { result.is_empty() != is_ever_open(@bout) }
   claim every span in result { 0 <= span.nearest <= span.farthest }
   claim every i in 0..result.size, j in 0..i { result[j].farthest + 1 < result[i].nearest }
 

@@ -51,5 +51,9 @@ pub fn draw(edit canvas: Frame, survey: Survey) {
 
 // Returns the farthest row to show. The selected one is as near the middle as it can be.
 fn top_row(count: Int, selected: Int, room: Int) -> Int {
+  claim if 0 <= selected < count and room > 0 {
+    result < count and 0 <= result - min(room, count) + 1 <= selected <= result
+  }
+
   min(max(selected + room / 2, room - 1), count - 1)
 }

@@ -4,7 +4,7 @@ import extra/term_ui as ui
 import extra/tui
 import ./band { Band, is_opening }
 import ./bout { Bout }
-import ./distance_map { DistanceMap }
+import ./distance_map { DistanceMap, is_ever_open }
 import ./palette { Side, muted }
 import ./report
 import ./sequence { Sequence }
@@ -36,6 +36,8 @@ fn findings_for(bout: Bout, scope: Scope) -> Text {
   claim if scope is :this_distance {
     result.starts_with("No opening") == every offset: Int { not is_opening(bout, offset) }
   }
+
+  claim if scope is :any_distance { result.starts_with("Open at") == is_ever_open(bout) }
 
   match scope {
     :this_distance => report.counts(Band.new(bout))

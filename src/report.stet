@@ -2,7 +2,7 @@
 import ./app { App }
 import ./axis { Zoom }
 import ./band { Band, Stretch, is_opening }
-import ./distance_map { DistanceMap }
+import ./distance_map { DistanceMap, is_ever_open }
 import ./geometry { Span, endless }
 import ./sequence { Sequence }
 
@@ -99,6 +99,8 @@ pub fn span(distances: Span) -> Text {
 fn spans(found: [Span]) -> Text { found.map(distances => span(distances)).join(", ") }
 
 pub fn open_distances(map: DistanceMap) -> Text {
+  claim result.starts_with("No opening at any distance.") != is_ever_open(map.bout)
+
   open = map.distances(:open)
   trades = map.distances(:only_trades)
   var text: Text = if open.is_empty() {
@@ -113,6 +115,8 @@ pub fn open_distances(map: DistanceMap) -> Text {
 
 // One sequence's findings, in a list that's opened from the map.
 pub fn worst_distances(map: DistanceMap) -> Text {
+  claim result.starts_with("Open at") == is_ever_open(map.bout)
+
   open = map.distances(:open)
   if not open.is_empty() { return "Open at {spans(open)}" }
   trades = map.distances(:only_trades)

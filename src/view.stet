@@ -9,7 +9,7 @@ import ./picker { Picker, Scope }
 import ./report
 import ./sequence { Pose, Sequence }
 import ./stage { Scene }
-import ./survey { Survey }
+import ./survey { Survey, starts_from }
 import ./timeline
 
 // How far the keys that move faster go.
@@ -83,6 +83,8 @@ fn Screen.choose(edit self, bout: Bout) {
 }
 
 fn Screen.follow_fighters(edit self) {
+  claim if @survey is some(survey) { starts_from(survey, @app.bout()) }
+
   if @survey is not none { @survey = Survey.new(@app.bout()) }
 }
 
