@@ -96,7 +96,6 @@ pub proof fn swapping_mirrors_the_verdict(bout: Bout, offset: Int) {
   prove every verdict: Verdict {
     is_verdict(bout, offset, verdict) == is_verdict(bout.swapped(), -offset, mirror_of(verdict))
   } by {
-    mirror_holds(bout, offset, verdict)
     mirror_holds(bout.swapped(), -offset, mirror_of(verdict))
   }
 }
@@ -107,28 +106,16 @@ proof fn mirror_holds(bout: Bout, offset: Int, verdict: Verdict) {
     is_verdict(bout.swapped(), -offset, mirror_of(verdict))
   }
 
-  swapped = bout.swapped()
+  // Each hit after the swap is the other fighter's hit before it.
   prove every frame: Int {
-    if left_lands(swapped, -offset, frame) {
+    if left_lands(bout.swapped(), -offset, frame) {
       0 <= frame < bout.right.length and right_lands(bout, offset, frame + offset)
     }
-      and if right_lands(swapped, -offset, frame) {
-        0 <= frame + offset < bout.left.length and left_lands(bout, offset, frame + offset)
-      }
   }
 
   prove every frame: Int {
-    if left_lands(bout, offset, frame) {
-      0 <= frame < bout.left.length and right_lands(swapped, -offset, frame - offset)
-    }
-      and if right_lands(bout, offset, frame) {
-        0 <= frame - offset < bout.right.length and left_lands(swapped, -offset, frame - offset)
-      }
-  }
-
-  prove every frame: Int {
-    if nobody_lands_before(bout, offset, frame) {
-      nobody_lands_before(swapped, -offset, frame - offset)
+    if right_lands(bout.swapped(), -offset, frame) {
+      0 <= frame + offset < bout.left.length and left_lands(bout, offset, frame + offset)
     }
   }
 }

@@ -60,14 +60,7 @@ fn widest_in(band: Band) -> Stretch? {
 
   openings = band.openings()
   prove every opening in openings { is_all_open(band.bout, opening.first, opening.last) }
-  prove every opening in openings { is_opening(band.bout, opening.first) }
   prove every opening in openings { not is_opening(band.bout, opening.last + 1) }
-  prove every first: Int, last: Int {
-    if is_all_open(band.bout, first, last) {
-      is_opening(band.bout, first)
-        and any opening in openings { opening.first <= first and last <= opening.last }
-    }
-  }
 
   openings.max_by(opening => opening.width())
 }
@@ -124,7 +117,6 @@ pub fn DistanceMap.new(bout: Bout) -> DistanceMap {
   profiles = List.filled_by(count, i => Profile.new(bout, i - bout.right.length))
   var rows = List<Row>(), nearest = 0, zones = profiles.map(profile => profile.zone_at(0))
   loop {
-    invariant nearest >= 0 and are_zones_at(nearest, zones, bout)
     invariant are_in_order(rows) and every row in rows { is_row(row, bout) }
     invariant nearest
       == if rows.is_empty() { 0 } else { rows[rows.size - 1].distances.farthest + 1 }
@@ -203,17 +195,39 @@ pub proof fn the_map_has_the_charts_band(map: DistanceMap, distance: Int, offset
     == Band.new(map.bout.at(distance)).verdict(offset)
 }
 
+spec fn is_longest_run(span: Span, bout: Bout, distance: Int) -> Bool {
+  0 <= span.nearest <= distance <= span.farthest
+    and every other in span.nearest..=span.farthest {
+      is_same_band(bout.at(distance), bout.at(other))
+    }
+    and (span.nearest == 0 or not is_same_band(bout.at(distance), bout.at(span.nearest - 1)))
+    and (span.farthest == endless
+      or not is_same_band(bout.at(distance), bout.at(span.farthest + 1)))
+}
+
+proof fn each_row_is_a_longest_run(map: DistanceMap, distance: Int) {
+  require 0 <= distance <= endless
+  claim is_longest_run(map.rows[map.row_at(distance)].distances, map.bout, distance)
+
+  at = map.row_at(distance)
+  prove is_row(map.rows[at], map.bout)
+  prove if at > 0 { is_row(map.rows[at - 1], map.bout) }
+}
+
 // After a swap, the same distances share a row, and so the rows begin and end where they did.
 pub proof fn swapping_keeps_the_rows(map: DistanceMap, swapped: DistanceMap, distance: Int) {
   require identical(swapped.bout, map.bout.swapped()), distance >= 0
 
   claim swapped.rows[swapped.row_at(distance)].distances == map.rows[map.row_at(distance)].distances
 
-  prove every one in 0..=endless, other in 0..=endless {
-    is_same_band(map.bout.at(one), map.bout.at(other))
-      == is_same_band(swapped.bout.at(one), swapped.bout.at(other))
+  each_row_is_a_longest_run(map, distance)
+  each_row_is_a_longest_run(swapped, distance)
+  prove every other in 0..=endless {
+    is_same_band(map.bout.at(distance), map.bout.at(other))
+      == is_same_band(swapped.bout.at(distance), swapped.bout.at(other))
   } by {
-    swapping_keeps_bands_alike(map.bout, one, other)
+    swapping_keeps_bands_alike(map.bout, distance, other)
+    swapping_keeps_bands_alike(swapped.bout, distance, other)
   }
 }
 
@@ -246,9 +260,6 @@ pub proof fn swapping_mirrors_each_band(
     == mirror_of(map.band(map.row_at(distance)).verdict(offset))
 
   swapping_mirrors_the_verdict(map.bout.at(distance), offset)
-  prove map.band(map.row_at(distance)).verdict(offset) == verdict_of(map.bout.at(distance), offset)
-  prove swapped.band(swapped.row_at(distance)).verdict(-offset)
-    == verdict_of(swapped.bout.at(distance), -offset)
 }
 
 // Returns the positions of the rows that have an opening, nearest first.
@@ -284,7 +295,6 @@ pub fn DistanceMap.distances(self, risk: Risk) -> List<Span> {
       at > 0 and 0 <= span.nearest <= span.farthest <= @rows[at - 1].distances.farthest
     }
 
-    invariant every i in 0..found.size, j in 0..i { found[j].farthest + 1 < found[i].nearest }
     invariant every distance in 0..=endless {
       found.any(span => includes(span, distance))
         == (at > 0

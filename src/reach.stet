@@ -85,7 +85,6 @@ pub fn Reach.new(attacker: Sequence, defender: Sequence, lag: Int) -> Reach {
     var frame = phase.start
     while frame < phase.end {
       invariant frame >= phase.start
-      invariant are_in_order(contacts) and are_real(contacts, attacker, defender, lag)
       invariant every contact in contacts { contact.frame < min(frame, phase.end) }
       invariant every distance: Int, earlier: Int {
         if earlier < min(frame, phase.end) and lands(attacker, defender, distance, lag, earlier) {
@@ -129,19 +128,11 @@ fn add_contacts(edit contacts: List<Contact>, frame: Int, attack: Pose, target: 
   }
 
   for at, strike in attack.strikes {
-    invariant only_adds_hits(contacts, old contacts, frame, attack, target)
     invariant every i in 0..at, area in target.vulnerable, distance: Int {
       if overlap(attack.strikes[i], area, distance) { is_made_by(contacts, distance, frame) }
     }
 
-    for tried, area in target.vulnerable {
-      invariant only_adds_hits(contacts, old contacts, frame, attack, target)
-      invariant every i in 0..=at, j in 0..target.vulnerable.size, distance: Int {
-        if (i < at or j < tried) and overlap(attack.strikes[i], target.vulnerable[j], distance) {
-          is_made_by(contacts, distance, frame)
-        }
-      }
-
+    for area in target.vulnerable {
       if strike.reach(area) is some(distances) { contacts.push(Contact { frame, distances }) }
     }
   }
@@ -169,8 +160,7 @@ pub fn Reach.first_hit(edit self, distance: Int) -> FirstHit {
   start = @resume()
   var farthest = start.farthest
   for at in start.skipped..@contacts.size {
-    invariant farthest >= distance
-    invariant every bookmark in @bookmarks { is_valid(bookmark, @contacts, distance) }
+    // This is what makes each new bookmark valid.
     invariant every i in 0..at { is_outside(@contacts[i].distances, distance, farthest) }
 
     Contact { frame, distances } = @contacts[at]
