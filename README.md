@@ -37,7 +37,36 @@ Build it with `stet build`, and use a terminal of 80 by 24 or more.
 | `↑` `↓` | Change the distance by 1, or by 10 with Page Up and Page Down |
 | `+` `-` `0` | Zoom in, out, or to the whole chart |
 | `1` `2` | Choose the left or right sequence, from a list that counts the openings with each |
+| `m` | Map the openings at every distance |
 | `s` `?` `q` | Swap the fighters, show help, quit |
+
+## The map
+The chart answers for one distance. To see whether a sequence can *ever* be interrupted, press `m`. Each row has the band that its distances share. This is part of sealed-staff against front-kick:
+
+```
+    distance offset
+             |-20      |-10      |0        |10       |20       |30       |40
+  175 to 184 -------LLLLLLLLLTTTLLLLLLLLLLLLLLLLLLLLLTRRRRRTLLLLLLLLLLL--------
+▶ 160 to 174 -------LLLLLLLLLTTTLLLLLLLLLLLLLLLLLLLLLLLLLLLLLLLLLLLLLLL--------
+  155 to 159 rrrrrrrrrrrrLLLLTTTLLLLLLLLLLLLLLLLLLLLLLLLLLLLLLLLLLLLLLL--------
+   61 to 154 rrrrrrrrrrrrRRRRRRTLLLLLLLLLLLLLLLLLLLLLLLLLLLLLLLLLLLLLLLrrrrrrrr
+
+Open at 46 to 154, 175 to 209. Only trades at 155 to 174, 210 to 214.
+Widest opening: 8 frames, -10 to -3, at distance 46.
+No opening, 1 trade at this distance. Trade: -4 to -2.
+```
+
+The last line is about the selected row.
+
+| Keys | |
+|-|-|
+| `↑` `↓` | Select a farther or nearer row, or go ten rows with Page Up and Page Down |
+| `n` `p` | Select the next farther or nearer row with an opening |
+| `w` | Select the row with the widest opening |
+| Enter | Chart the selected row |
+| Esc `m` | Go back to the chart |
+| `1` `2` | Choose a sequence, from a list that gives the open distances with each |
+| `s` `?` `q` | As in the chart |
 
 ## The file of moves
 ```
@@ -74,17 +103,26 @@ For any moves, at any distance and offset:
 - Several offsets that are summed up as one get the first outcome that any of them has, in the order of the table above. So a sum never hides an opening, or passes off a hit as a miss. Zoomed out to the whole chart, on four columns or more, every offset in the band has a column on the screen.
 - A ruler classes each frame by its rectangles as striking, vulnerable or unable to be hit. Several frames count as striking exactly when one of them is.
 - The scene that the picture is drawn from has both fighters' rectangles for its frame, and its hits cover just the area where a strike lies on the other's vulnerable area.
-- Each row of the `1` and `2` lists stands for the bout with its sequence on that side, and its count reads "No opening" exactly when that bout has none.
+- Each row of the `1` and `2` lists stands for the bout with its sequence on that side, and its count reads "No opening" exactly when that bout has none. In a list opened from the map, it reads "Open at" exactly when some distance has an opening.
 - The band is for the fighters and the distance that it was last given. A new chart starts at its first opening, and going to the next or previous one reaches a real opening if there's any, without passing over one on the way. Which one it goes around to at either end is only tested.
 - The first bout has the sequences and the distance that any `--left`, `--right` and `--distance` name.
 - Once the reader has found a mistake in a file, nothing is charted.
 
+And for the map of any two sequences:
+- The rows cover every distance from 0 up, in order and with no overlap. At each of its distances, a row has exactly the chart's band, and neighboring rows have different bands.
+- The open distances are just those with an opening, and those with only trades are just those with a trade and no opening. Each list is in order, with neighbors joined. The findings begin "No opening at any distance" exactly when that's true. Writing out the numbers is only tested.
+- The widest opening is real, no distance has a wider one, and ties go to the nearest distance and then the earliest offset.
+- Swapping the fighters keeps each row's distances, and mirrors its band.
+- A new map selects the row that holds the chart's distance. Going to the next or previous row with an opening reaches one if there's any, without passing over one, even when it goes around. The bout that a row gives the chart has the map's fighters and one of that row's distances.
+- The rows that are chosen to be drawn include the selected one. Given four columns or more for the band, every offset has a column.
+
 The proofs cover calls that return. Arithmetic is checked for overflow at run time, as is the rule that a rectangle has some area.
 
 ## What's only tested
-The proofs don't cover turning a file's text into moves or finding its mistakes, and they stop before anything is drawn. Slow models in src/model.tests and src/chart_model.tests check most of the rest, on generated fighters:
+The proofs don't cover turning a file's text into moves or finding its mistakes, and they stop before anything is drawn. Slow models in src/model.tests, src/chart_model.tests and src/map_model.tests check most of the rest, on generated fighters:
 - **Reading a file.** Written files give every frame the model's pose and move, and a bad line put anywhere is refused with its number.
 - **Drawing.** The band's letters, the rulers' marks, the names of moves and every cell of the picture are compared at several sizes.
 - **Keys and words.** After each of the chart's keys, the outcome, the lists of openings and trades, the cursor and both fighters' lists are the model's. So are the counts in the `1` and `2` lists.
+- **The map.** Its labels and letters are compared at several widths. After each of its keys, the selected row and the findings are the model's, and so is the chart that Enter or `m` returns to. So are the distances in its `1` and `2` lists.
 
-Examples cover the options, exit codes, messages for mistakes, colors, help, the zoom's steps, scrolling, and how the parts are put together on the screen. Scripts in test/ run the built program on the sample, on two one-minute sequences and on the largest numbers that a file can hold.
+Examples cover the options, exit codes, messages for mistakes, colors, help, the zoom's steps, scrolling, and how the parts are put together on the screen. Scripts in test/ have the built program chart and map the sample, one-minute sequences in small and large numbers, and the largest numbers that a file can hold.
