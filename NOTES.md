@@ -45,4 +45,4 @@ In the map:
 - The widest opening has the most offsets at any one distance. Ties go to the nearest distance, and then the earliest offset.
 - Enter returns to the chart at the selected row's nearest distance, or at the chart's own if the row holds it, and the chart starts again at its first opening. Esc and `m` return to the chart as it was, but for any change of fighters.
 - A list opened from the map gives each sequence's open distances, or else those with trades, or else "No opening". On a narrow screen, those are cut to as few as 40 columns before any name is.
-- The size of a game's units doesn't change how long a map takes, but the number of rows does. Two sequences of 3,600 frames take about as long as their chart if they stand still, and two or three times as long if they walk steadily. With a different step and different rectangles on every frame, in very fine units, 600 frames take 0.2 s and 3,600 take about 50 s. That's paid again for each swap and row of the `1` and `2` lists, and keys wait meanwhile.
+- The size of a game's units doesn't change how long a map takes, but the number of rows does. Two sequences of 3,600 frames take about as long as their chart if they stand still, and two or three times as long if they walk steadily. With a different step and different rectangles on every frame, in very fine units, 600 frames take 0.2 s and 3,600 take about 45 s. If both leap further than they reach and strike on every frame, 600 take 0.7 s and 1,800 take 20 s. That's paid again for each swap and row of the `1` and `2` lists, and keys wait meanwhile.
