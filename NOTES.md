@@ -1,7 +1,8 @@
 # Notes
 
 ## Open questions
-There are none.
+1. What should a count say when there are openings, but all of them are tight? The ticket for `--window` keeps the counts' wording, which would give "No opening" and break rule 6. The rule is kept, so just there the count reads "Only tight openings", as in `Only tight openings, 2 trades at this distance. Trade: +10, +24.` Is that the wording you want, or should rule 6 leave out tight openings?
+2. Should the `?` screen mention `--window`? That ticket's "instructions" are taken to be README.md, since changing the `?` screen would break rule 13.
 
 ## Rules that must always hold
 1. A hit is shown only when a striking area overlaps a vulnerable one on the same whole frame, and no such overlap is missed.
@@ -14,6 +15,9 @@ There are none.
 8. At every distance, the map has exactly the band that the chart has there.
 9. Every distance called open has an opening, and none is left out, even if it's one unit wide. "No opening at any distance" means never.
 10. Swapping the fighters keeps the distances of the map's rows, and mirrors each band.
+11. An opening at least as wide as the window is always counted and listed, and `n` and `p` never pass over it.
+12. The window never changes a band, or the outcome at any offset.
+13. With a window of 1, every screen is as it was before there was a window.
 
 ## Other rules that a user would notice
 - Before and after a sequence, a fighter stands in the stance that it names, and can be hit there. A stance with no vulnerable area acts as a guard.
@@ -26,12 +30,15 @@ There are none.
 - The chart's findings, and those of a list opened from it, are for the chosen distance only.
 - The band and the slider run from the offset at which the reply ends as the left sequence starts, to the one at which it starts as that sequence ends. No opening or trade can be further out.
 - In a count, neighboring offsets are one opening or one trade.
+- An opening is tight if it has fewer offsets than `--window`, which is from 1 to 65,535, is 1 if left out, and holds for the whole run. Trades are never tight.
+- Tight openings are left out of the count and the `Open:` list, below the chart and for the map's selected row, and out of the counts in a list opened from the chart. If no other opening is left, the count reads "Only tight openings".
+- The chart's `n` and `p` pass over tight openings, and do nothing if there's no other.
 - Where offsets share a column, it shows the first of these that it holds: an opening, a trade, `L`, `r`, `l`, a miss. On a ruler, the order is a strike, a vulnerable frame, one that can't be hit, and then the stance.
 - The picture is stretched to fit and rounds rectangles outward, so two may seem to meet when they don't. Only `X` is a hit. The lists beside it have exact edges, measured from where the left fighter starts, and need 69 columns.
 - Frames are counted from 0 at the left sequence's start. A move's own frames are counted from 1, as in "jab 6/12".
 - A swap negates the offset, and keeps the same poses under a cursor that was moved.
 - The cursor stays within the bout. One that a slide has pushed goes back to its frame when there's room again, unless it was moved or the fighters were swapped in between.
-- The chart starts at the first opening, or at offset 0 if there's none, and does so again when a fighter is chosen.
+- The chart starts at the first opening that isn't tight, or at offset 0 if there's none, and does so again when a fighter is chosen.
 - The zoom is kept when the fighters or the terminal's size change, but it's never further out than the whole chart.
 - By default the file's first sequence faces its second, or itself if it's the only one. The distance can't go below 0.
 - The exit code is 1 for a bad file or no terminal, 2 for a bad option or sequence name, and 130 after Ctrl-C.
@@ -42,7 +49,8 @@ In the map:
 - The row that holds the chart's distance is selected at first, and again whenever the fighters change. It's marked even without color, and the rows scroll to keep it in sight.
 - The arrows and the page keys stop at the ends, while `n` and `p` go around. With no opening, `n`, `p` and `w` do nothing, and the chart's other keys never do anything.
 - The findings list the distances with an opening, and then those with a trade but no opening, nearest first and with neighbors joined.
+- The map's rows, distances, widest opening, keys and lists take in tight openings like any other.
 - The widest opening has the most offsets at any one distance. Ties go to the nearest distance, and then the earliest offset.
-- Enter returns to the chart at the selected row's nearest distance, or at the chart's own if the row holds it, and the chart starts again at its first opening. Esc and `m` return to the chart as it was, but for any change of fighters.
+- Enter returns to the chart at the selected row's nearest distance, or at the chart's own if the row holds it, and the chart starts again at its first opening that isn't tight. Esc and `m` return to the chart as it was, but for any change of fighters.
 - A list opened from the map gives each sequence's open distances, or else those with trades, or else "No opening". On a narrow screen, those are cut to as few as 40 columns before any name is.
 - The size of a game's units doesn't change how long a map takes, but the number of rows does. Two sequences of 3,600 frames take about as long as their chart if they stand still, and two or three times as long if they walk steadily. With a different step and different rectangles on every frame, in very fine units, 600 frames take 0.2 s and 3,600 take about 45 s. If both leap further than they reach and strike on every frame, 600 take 0.7 s and 1,800 take 20 s. That's paid again for each swap and row of the `1` and `2` lists, and keys wait meanwhile.
