@@ -1,6 +1,6 @@
 // What the designer has chosen, and what they can do to it. There are no ports or widgets here.
 import ./axis { Axis, Extent, Zoom, is_on_screen }
-import ./band { Band, Verdict, is_opening }
+import ./band { Band, Verdict, Window, fits_window, starts_wide_opening }
 import ./bout { Bout, Outcome, is_outcome }
 
 // What was moved last, and so is kept on the screen.
@@ -9,6 +9,7 @@ type Focus = offset | cursor
 // The band holds its own bout, so it can't be shown beside other fighters or another distance.
 pub type App {
   pub readonly band: Frozen<Band>,
+  pub readonly window: Window,
   pub readonly offset: Int = 0,
   // With none, the zoom is the closest that shows the whole chart.
   zoom: Zoom? = none,
@@ -20,18 +21,19 @@ pub type App {
 
 spec fn is_at_first_opening(app: App) -> Bool {
   every offset: Int {
-    if is_opening(app.band.bout, offset) {
-      is_opening(app.band.bout, app.offset) and app.offset <= offset
+    if fits_window(app.band.bout, offset, app.window) {
+      fits_window(app.band.bout, app.offset, app.window) and app.offset <= offset
     }
   }
 }
 
-// Starts at the first opening, if there is one.
-pub fn App.new(bout: Bout) -> App {
+// Starts at the first wide opening, if there is one.
+pub fn App.new(bout: Bout, window: Window = 1) -> App {
   claim identical(result.band.bout, bout) and is_at_first_opening(result)
+  claim result.window == window
 
   band = Band.new(bout)
-  App { band: Frozen.of(band), offset: band.openings().first()?.first else 0 }
+  App { band: Frozen.of(band), window, offset: band.wide_openings(window).first()?.first else 0 }
 }
 
 pub fn App.bout(self) -> read Bout { @band.bout }
@@ -70,42 +72,38 @@ pub fn App.slide(edit self, frames: Int) {
   @focus = :offset
 }
 
-spec fn starts_opening(bout: Bout, offset: Int) -> Bool {
-  is_opening(bout, offset) and not is_opening(bout, offset - 1)
-}
-
-// Slides to the start of the next opening, going around from the last to the first.
+// Slides to the start of the next wide opening, going around from the last to the first.
 pub fn App.next_opening(edit self) {
   claim every offset: Int {
-    if is_opening(@band.bout, offset) { is_opening(@band.bout, @offset) }
+    if fits_window(@band.bout, offset, @window) { fits_window(@band.bout, @offset, @window) }
   }
 
-  // No opening is passed over, and it only stays or goes back if none is ahead.
+  // No wide opening is passed over, and it only stays or goes back if none is ahead.
   claim @band == old @band
   claim every offset: Int {
-    if offset > old @offset and starts_opening(@band.bout, offset) {
+    if offset > old @offset and starts_wide_opening(@band.bout, offset, @window) {
       old @offset < @offset <= offset
     }
   }
 
-  openings = @band.openings()
+  openings = @band.wide_openings(@window)
   next = openings.first_where(opening => opening.first > @offset) else openings.first() else return
   @show_opening(next.first)
 }
 
 pub fn App.previous_opening(edit self) {
   claim every offset: Int {
-    if is_opening(@band.bout, offset) { is_opening(@band.bout, @offset) }
+    if fits_window(@band.bout, offset, @window) { fits_window(@band.bout, @offset, @window) }
   }
 
   claim @band == old @band
   claim every offset: Int {
-    if offset < old @offset and starts_opening(@band.bout, offset) {
+    if offset < old @offset and starts_wide_opening(@band.bout, offset, @window) {
       offset <= @offset < old @offset
     }
   }
 
-  openings = @band.openings()
+  openings = @band.wide_openings(@window)
   previous =
     openings.last_where(opening => opening.first < @offset) else openings.last() else return
   @show_opening(previous.first)
@@ -142,11 +140,11 @@ pub fn App.swap(edit self) {
   @set_bout(@bout().swapped(), -@offset)
 }
 
-// Changes the fighters, and starts again at the first opening.
+// Changes the fighters, and starts again at the first wide opening.
 pub fn App.choose(edit self, bout: Bout) {
   claim identical(@band.bout, bout) and is_at_first_opening(self)
 
-  self = App { ..App.new(bout), zoom: @zoom }
+  self = App { ..App.new(bout, @window), zoom: @zoom }
 }
 
 fn App.set_bout(edit self, bout: Bout, offset: Int) {

@@ -18,9 +18,22 @@ pub data Stretch { first: Int, last: Int }
 
 pub fn Stretch.width(self) -> Int { @last - @first + 1 }
 
+// The fewest offsets that a player can time a reply to. An opening with fewer is tight, and any
+// other is wide.
+pub type Window = Int where 1 <= it <= 65_535
+
 // The reply lands while the left sequence is playing, and hasn't been hit up to and on that frame.
 pub spec fn is_opening(bout: Bout, offset: Int) -> Bool {
   any frame in 0..bout.left.length { right_is_first(bout, offset, frame) }
+}
+
+// A whole window of offsets is open, from `first` on.
+pub spec fn fits_window(bout: Bout, first: Int, window: Window) -> Bool {
+  every offset in first..first + window { is_opening(bout, offset) }
+}
+
+pub spec fn starts_wide_opening(bout: Bout, offset: Int, window: Window) -> Bool {
+  fits_window(bout, offset, window) and not is_opening(bout, offset - 1)
 }
 
 spec fn left_is_first(bout: Bout, offset: Int, frame: Int) -> Bool {
@@ -240,6 +253,10 @@ pub fn Band.openings(self) -> List<Stretch> {
   claim are_apart(result)
 
   @stretches(:opening)
+}
+
+pub fn Band.wide_openings(self, window: Window) -> List<Stretch> {
+  @openings().filter(opening => opening.width() >= window)
 }
 
 pub fn Band.has_trade(self) -> Bool {

@@ -58,3 +58,11 @@ test "swapping the fighters mirrors the band" (left: Fighter, right: Fighter, ga
     expect swapped.verdict(-offset) == mirror(band.verdict(offset))
   }
 }
+
+test "an opening that's exactly as wide as the window isn't tight" {
+  band = pokes_against_guard()
+  expect band.wide_openings(1) == band.openings()
+  expect band.wide_openings(3) == [Stretch { first: -3, last: -1 }, Stretch { first: 5, last: 8 }]
+  expect band.wide_openings(4) == [Stretch { first: 5, last: 8 }]
+  expect band.wide_openings(5).is_empty()
+}

@@ -8,6 +8,7 @@ import system
 import terminal
 import extra/term_ui as ui
 import ./app { App }
+import ./band { Window }
 import ./bout { Bout }
 import ./moves_file { Library, Mistake }
 import ./sequence { Sequence }
@@ -17,13 +18,14 @@ import ./view { Screen }
 // remains. With no FILE of moves, it shows a sample.
 data Options {
   file: cli.File?,
-  left: Text?,     // the sequence to test (the file's first by default)
-  right: Text?,    // the reply (the file's second by default)
-  distance: u32?,  // how far apart the fighters start
+  left: Text?,         // the sequence to test (the file's first by default)
+  right: Text?,        // the reply (the file's second by default)
+  distance: u32?,      // how far apart the fighters start
+  window: Window = 1,  // pass over openings narrower than this
 }
 
 Options is cli.Cli {
-  file as "FILE", left as "--left NAME", right as "--right NAME"
+  file as "FILE", left as "--left NAME", right as "--right NAME", window as "--window FRAMES"
 }
 
 type UnknownSequence { name: Text, known: List<Text> }
@@ -96,7 +98,7 @@ fn main() -> u8 {
     return io.report(2, "sparring: there's no sequence called {e.name}. The choices are {known}")
   }
 
-  var state = Screen { app: App.new(bout), sequences: library.sequences }
+  var state = Screen { app: App.new(bout, options.window), sequences: library.sequences }
   ending = run_on_screen(edit state) catch e {
     return io.report(1, "sparring: can't use the terminal: {e}")
   }

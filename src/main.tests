@@ -131,6 +131,25 @@ test "an unknown sequence is refused" {
 
 test "a negative distance is refused" { expect run_with(["--distance", "-1"]) == 2 }
 
+test "a window has to be a whole number from 1 to 65535" {
+  expect run_with(["--window", each("0", "65536", "wide", "-1", "2.5", "")]) == 2
+  expect Log.lines.size == 1 and Log.lines[0].contains("--window")
+  expect Stdout.out.is_empty()
+}
+
+test "the window decides where the chart starts, and is 1 if left out" {
+  cases: List<(List<Text>, Text)> = [
+    ([], "+5"),
+    (["--window", "1"], "+5"),
+    (["--window", "5"], "+14"),
+    (["--window", "65535"], "0"),
+  ]
+
+  (window, offset) = cases[each(0..cases.size)]
+  expect run_with(window + ["--right", "rising-palm"]) == 0
+  expect Stdout.out.contains("Offset {offset}:")
+}
+
 test "q quits from the map, and no key is lost on the way in or out" {
   expect quits_after(each("mq", "mmq", "m\x1bq", "m\rq", "msq", "m2\rq", "m?\x1bq"))
 }
