@@ -1,6 +1,6 @@
 // A slow model of the keys and the words on the screen, written from README.md and NOTES.md.
 import ./geometry { Rect }
-import ./model { Fighter, counts, paint, play_out, runs_of }
+import ./model { Fighter, counts, openings_of, paint, play_out, runs_of }
 
 pub table Press   | bytes: Str {
   cursor_back     | "\x1b[D"
@@ -24,16 +24,23 @@ pub table Press   | bytes: Str {
   swap            | "s"
 }
 
-pub data Chart { left: Fighter, right: Fighter, distance: Int, offset: Int, parked: Int? = none }
+pub data Chart {
+  left: Fighter,
+  right: Fighter,
+  distance: Int,
+  window: Int,
+  offset: Int,
+  parked: Int? = none,
+}
 
-pub fn Chart.new(left: Fighter, right: Fighter, distance: Int) -> Chart {
-  var chart = Chart { left, right, distance, offset: 0 }
+pub fn Chart.new(left: Fighter, right: Fighter, distance: Int, window: Int) -> Chart {
+  var chart = Chart { left, right, distance, window, offset: 0 }
   chart.go_to(chart.opening_starts().first())
   chart
 }
 
 fn Chart.opening_starts(self) -> List<Int> {
-  runs_of('R', @left, @right, @distance).map(run => run.0)
+  openings_of(@left, @right, @distance, @window).map(run => run.0)
 }
 
 fn Chart.go_to(edit self, opening: Int?) {
@@ -81,7 +88,7 @@ pub fn Chart.press(edit self, key: Press) {
     :zoom_in | :zoom_out | :zoom_to_fit => {}
     :swap => {
       parked = @parked.map(_ => @cursor() - @offset)
-      self = Chart { left: @right, right: @left, distance: @distance, offset: -@offset, parked }
+      self = Chart { ..self, left: @right, right: @left, offset: -@offset, parked }
     }
   }
 }
@@ -105,9 +112,11 @@ pub fn Chart.outcome_line(self) -> Text {
 }
 
 pub fn Chart.openings_line(self) -> Text {
-  var line = "{counts(@left, @right, @distance)} at this distance."
-  for (letter, title) in [('R', "Open"), ('T', "Trade")] {
-    runs = runs_of(letter, @left, @right, @distance).map(((first, last)) => {
+  var line = "{counts(@left, @right, @distance, @window)} at this distance."
+  openings = openings_of(@left, @right, @distance, @window)
+  trades = runs_of('T', @left, @right, @distance)
+  for (title, found) in [("Open", openings), ("Trade", trades)] {
+    runs = found.map(((first, last)) => {
       if first == last { signed(first) } else { "{signed(first)} to {signed(last)}" }
     })
 

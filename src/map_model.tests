@@ -141,5 +141,6 @@ pub fn Mapped.findings(self) -> List<Text> {
 pub fn Mapped.entered(self) -> Chart {
   strip = @rows[@selected]
   is_held = strip.nearest <= @chart.distance <= strip.farthest
-  Chart.new(@chart.left, @chart.right, if is_held { @chart.distance } else { strip.nearest })
+  distance = if is_held { @chart.distance } else { strip.nearest }
+  Chart.new(@chart.left, @chart.right, distance, @chart.window)
 }

@@ -2,6 +2,7 @@
 import random
 import extra/term_ui as ui
 import ./app { App }
+import ./band { Window }
 import ./bout { Bout }
 import ./chart_model { Chart }
 import ./map_model { MapPress, Mapped }
@@ -149,9 +150,15 @@ test "a change of fighters selects the chart's distance again, and a canceled li
   expect after(flowing(), "mw2{down}{escape}") == after(flowing(), "mw")
 }
 
-fn compare_with_model(one: Fighter, other: Fighter, gap: Int, keys: [MapPress]) {
-  screen = Screen { app: App.new(bout_of(one, other, gap)), sequences: [] }
-  var expected = Mapped.new(Chart.new(one, other, gap)), typed = "m"
+fn compare_with_model(
+  one: Fighter,
+  other: Fighter,
+  gap: Int,
+  keys: [MapPress],
+  window: Window = 1,
+) {
+  screen = Screen { app: App.new(bout_of(one, other, gap), window), sequences: [] }
+  var expected = Mapped.new(Chart.new(one, other, gap, window)), typed = "m"
   for key in keys {
     typed.add(key.bytes)
     expected.press(key)
@@ -180,6 +187,12 @@ test "a session in the map at close quarters follows the model" {
   var rng = random.new(each(0..10))
   keys = List.filled_by(12, _ => MapPress.all[rng.below(MapPress.all.size)])
   compare_with_model(brawler(edit rng), brawler(edit rng), close_quarters, keys)
+}
+
+test "with a window, a session in the map follows the model" {
+  var rng = random.new(each(10..20))
+  keys = List.filled_by(8, _ => MapPress.all[rng.below(MapPress.all.size)])
+  compare_with_model(brawler(edit rng), brawler(edit rng), close_quarters, keys, rng.between(2, 5))
 }
 
 test "the chart's other keys do nothing in the map" {

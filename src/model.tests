@@ -8,6 +8,9 @@ import ./sequence { Hold, Move, Pose, Sequence, Stance }
 pub type Small = Int where -3 <= it <= 3
 pub type Short = Int where 1 <= it <= 4
 pub type Gap = Int where 0 <= it <= 8
+
+// Windows that leave some of a generated bout's openings tight, and others not.
+pub type SmallWindow = Int where 1 <= it <= 6
 pub data Area { x: Small, y: Small, width: Short, height: Short }
 pub type Areas = List<Area> where it.size <= 3
 
@@ -196,8 +199,14 @@ pub fn runs_of(letter: Char, left: Fighter, right: Fighter, distance: Int) -> Li
   List.filled_by(firsts.size, i => (firsts[i], lasts[i]))
 }
 
-pub fn counts(left: Fighter, right: Fighter, distance: Int) -> Text {
-  openings: Text = match runs_of('R', left, right, distance).size {
+// The runs of R, less those that have fewer offsets than the window.
+pub fn openings_of(left: Fighter, right: Fighter, distance: Int, window: Int) -> List<(Int, Int)> {
+  runs_of('R', left, right, distance).filter(((first, last)) => first + window - 1 <= last)
+}
+
+pub fn counts(left: Fighter, right: Fighter, distance: Int, window: Int = 1) -> Text {
+  openings: Text = match openings_of(left, right, distance, window).size {
+    0 if band_letters(left, right, distance).has('R') => "Only tight openings"
     0 => "No opening"
     1 => "1 opening"
     count => "{count} openings"

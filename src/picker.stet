@@ -40,7 +40,7 @@ fn findings_for(bout: Bout, scope: Scope) -> Text {
   claim if scope is :any_distance { result.starts_with("Open at") == is_ever_open(bout) }
 
   match scope {
-    :this_distance => report.counts(Band.new(bout))
+    :this_distance => report.counts(Band.new(bout), 1)
     :any_distance => report.worst_distances(DistanceMap.new(bout))
   }
 }

@@ -1,7 +1,7 @@
 // The findings, in words.
 import ./app { App }
 import ./axis { Zoom }
-import ./band { Band, Stretch, is_opening }
+import ./band { Band, Stretch, Window, is_opening }
 import ./distance_map { DistanceMap, is_ever_open }
 import ./geometry { Span, endless }
 import ./sequence { Sequence }
@@ -60,23 +60,29 @@ pub fn sharing_note(zoom: Zoom) -> Text {
 }
 
 // The counts come first, since a narrow screen cuts the lists short.
-pub fn openings(band: Band) -> Text {
+pub fn openings(band: Band, window: Window) -> Text {
   claim result.starts_with("No opening") == every offset: Int { not is_opening(band.bout, offset) }
 
-  found = band.openings()
+  found = band.wide_openings(window)
   trades = band.stretches(:trade)
-  var text = "{counts(band)} at this distance."
+  var text = "{counts(band, window)} at this distance."
   if not found.is_empty() { text.add(" Open: {list(found)}.") }
   if not trades.is_empty() { text.add(" Trade: {list(trades)}.") }
   text
 }
 
-pub fn counts(band: Band) -> Text {
+// Tight openings aren't counted, but a bout that has one is never said to have no opening.
+pub fn counts(band: Band, window: Window) -> Text {
   claim result.starts_with("No opening") == every offset: Int { not is_opening(band.bout, offset) }
 
-  opening_count = band.openings().size
+  opening_count = band.wide_openings(window).size
   trade_count = band.stretches(:trade).size
-  text: Text = if opening_count == 0 { "No opening" } else { opening_count.with_noun("opening") }
+  text: Text = match opening_count {
+    0 if band.openings().is_empty() => "No opening"
+    0 => "Only tight openings"
+    else => opening_count.with_noun("opening")
+  }
+
   if trade_count == 0 { text } else { "{text}, {trade_count.with_noun("trade")}" }
 }
 

@@ -2,6 +2,7 @@
 import extra/term_ui as ui
 import extra/tui { Run, Style }
 import ./app { App }
+import ./band { Window }
 import ./bout { Bout }
 import ./map_rows
 import ./palette { Side, muted, verdict_color }
@@ -52,7 +53,7 @@ pub data Screen {
 
 pub fn show(edit screen: Screen) {
   if screen.survey is some(survey) {
-    map(survey)
+    map(survey, screen.app.window)
     screen.handle_map_keys()
   } else {
     ui.with_size((columns, _) => {
@@ -119,17 +120,17 @@ fn chart(app: App, columns: Int) {
   ui.canvas(height: :fixed(timeline.height), (edit canvas) => timeline.draw(edit canvas, app))
   ui.styled_text(timeline.legend(), wraps: false)
   ui.label(report.outcome(app), style: Style { color: verdict_color(app.verdict()), bold: true })
-  ui.label(report.openings(app.band))
+  ui.label(report.openings(app.band, app.window))
   ui.label(key_hints, style: muted)
 }
 
-fn map(survey: Survey) {
+fn map(survey: Survey, window: Window) {
   header(survey.map.bout, "every distance")
   ui.canvas((edit canvas) => map_rows.draw(edit canvas, survey))
   ui.styled_text(timeline.legend(), wraps: false)
   ui.label(report.open_distances(survey.map), style: Style { bold: true })
   if report.widest_opening(survey.map) is some(line) { ui.label(line) }
-  ui.label(report.openings(survey.map.band(survey.selected)))
+  ui.label(report.openings(survey.map.band(survey.selected), window))
   ui.label(map_key_hints, style: muted)
 }
 

@@ -2,7 +2,9 @@
 import random
 import ./cells { cells_of }
 import ./chart_model { Chart, Press, signed }
-import ./model { Fighter, Gap, bout_of, brawler, close_quarters, dodge, poke, runs_of }
+import ./model {
+  Fighter, Gap, SmallWindow, bout_of, brawler, close_quarters, dodge, openings_of, poke, runs_of,
+}
 import ./moves_file
 
 const up = "\x1b[A"
@@ -231,9 +233,9 @@ fn expect_words_of(expected: Chart, screen: Str) {
     and captions.has("offset {signed(expected.offset)}")
 }
 
-fn compare_with_model(one: Fighter, other: Fighter, gap: Int, keys: [Press]) {
-  var screen = Screen { app: App.new(bout_of(one, other, gap)), sequences: [] }
-  var session = ui.Session.new((wide, 24)), expected = Chart.new(one, other, gap)
+fn compare_with_model(one: Fighter, other: Fighter, gap: Int, keys: [Press], window: Window = 1) {
+  var screen = Screen { app: App.new(bout_of(one, other, gap), window), sequences: [] }
+  var session = ui.Session.new((wide, 24)), expected = Chart.new(one, other, gap, window)
   expect_words_of(expected, render(edit session, edit screen).text())
   for key in keys {
     session.send_keys(key.bytes)
@@ -264,6 +266,32 @@ test "a long session at close quarters follows the model" {
   }
 
   expect bouts_with_several_openings >= 10
+}
+
+test "with a window, the findings after any keys are the model's" (
+  one: Fighter,
+  other: Fighter,
+  gap: Gap,
+  keys: Presses,
+  window: SmallWindow,
+) {
+  compare_with_model(one, other, gap, keys, window)
+}
+
+test "a session among tight openings follows the model" {
+  var rng = random.new(2), bouts_with_some_tight = 0, bouts_with_all_tight = 0
+  for _ in 0..60 {
+    one = brawler(edit rng)
+    other = brawler(edit rng)
+    window = rng.between(2, 5)
+    keys = List.filled_by(20, _ => Press.all[rng.below(Press.all.size)])
+    compare_with_model(one, other, close_quarters, [Press.next, :next, :previous] + keys, window)
+    wide_count = openings_of(one, other, close_quarters, window).size
+    if wide_count == runs_of('R', one, other, close_quarters).size { continue }
+    if wide_count > 0 { bouts_with_some_tight += 1 } else { bouts_with_all_tight += 1 }
+  }
+
+  expect bouts_with_some_tight >= 5 and bouts_with_all_tight >= 5
 }
 
 test "each list names its own fighter's move and frame under the cursor" {

@@ -7,6 +7,7 @@ import ./moves_file
 import ./view { Screen }
 
 const down = "\x1b[B"
+const page_up = "\x1b[5~"
 
 fn start(
   window: Window,
@@ -61,4 +62,57 @@ test "the chart starts at the first opening that isn't tight, however it's reach
 test "if every opening is tight, the chart starts at 0, and n and p do nothing" {
   expect offset_after(start(5), "") == "0"
   expect after(start(5), "d{each("n", "p")}") == after(start(5), "d")
+}
+
+test "tight openings aren't counted or listed, but trades are at any width" {
+  trades = "Trade: +1, +10, +24."
+  expect after(start(each(3, 4), 100), "")
+    .has("2 openings, 3 trades at this distance. Open: -5 to 0, +20 to +23. {trades}")
+  expect after(start(2, 100), "")
+    .has("3 openings, 3 trades at this distance. Open: -5 to 0, +20 to +23, +33 to +34. {trades}")
+  expect after(start(5, right: "rising-palm"), "")
+    .has("1 opening, 2 trades at this distance. Open: +14 to +22. Trade: +9 to +13, +23 to +26.")
+}
+
+test "the window holds through a swap and a change of distance" {
+  screen = start(5, 100, "jab", "flowing-staff")
+  swapped = "1 opening, 3 trades at this distance. Open: -5 to 0. Trade: +1, +10, +24."
+  expect after(screen, "").any(line => line.starts_with("3 openings"))
+  expect after(screen, "s").has(swapped)
+  farther = after(screen, "s{page_up}")
+  expect farther[0].contains(" distance 110 ") and farther.has(swapped)
+}
+
+test "in the map, only the selected row's line leaves out tight openings" {
+  lines = after(start(7, 50), "m")
+  legend = lines.find_where(line => line.starts_with("R opening")) else panic("no legend")
+  rows = lines[3..legend].filter(line => not line.is_empty())
+  expect rows.size == 23 and rows.any(row => row.starts_with("▶ 46 to 55 "))
+  expect lines[legend + 1..legend + 4] == [
+    "Open at 11 to 174. Only trades at 175 to 179.",
+    "Widest opening: 8 frames, +27 to +34, at distance 36.",
+    "1 opening, 1 trade at this distance. Open: +27 to +34. Trade: +1.",
+  ]
+
+  expect after(start(7, 50), "mw\r")[0].contains(" distance 36 ")
+  expect offset_after(start(7, 50), "mw\r") == "+27"
+}
+
+test "a bout with no opening at all still says so" {
+  screen = start(3, left: "sealed-staff")
+  expect offset_after(screen, "") == "0"
+  expect after(screen, "").has("No opening, 3 trades at this distance. Trade: +10, +20, +29.")
+}
+
+test "a bout whose openings are all tight isn't said to have none" {
+  expect after(start(each(5, 65_535)), each("", "m"))
+    .has("Only tight openings, 2 trades at this distance. Trade: +10, +24.")
+}
+
+test "at any offset, the window changes no line of the chart but the count's" {
+  keys = "AAAAAA{"d".repeat(each(0..=52))}"
+  plain = after(start(1, 100), keys)
+  lines = after(start(each(3, 65_535), 100), keys)
+  count = lines.size - 2
+  expect lines[..count] == plain[..count] and lines[count + 1..] == plain[count + 1..]
 }
