@@ -2,7 +2,7 @@
 // look compares every reply.
 import extra/term_ui as ui
 import extra/tui
-import ./band { Band, is_opening }
+import ./band { Band, Window, is_opening }
 import ./bout { Bout }
 import ./distance_map { DistanceMap, is_ever_open }
 import ./palette { Side, muted }
@@ -15,9 +15,9 @@ pub table Scope | title: Str {
   any_distance  | "At any distance"
 }
 
-type Choice { name: Text, bout: Bout, scope: Scope, findings: Text }
+type Choice { name: Text, bout: Bout, scope: Scope, window: Window, findings: Text }
   // A row's findings are about the bout that choosing it starts.
-  claim @findings == findings_for(@bout, @scope)
+  claim @findings == findings_for(@bout, @scope, @window)
 
 pub type Picker { side: Side, scope: Scope, choices: List<Choice>, selected: Size }
 
@@ -32,7 +32,7 @@ const trim_width = table_trim_width + 4
 // Findings up to this wide, which include any counts, are never cut short to make room for names.
 const min_findings_width = 40
 
-fn findings_for(bout: Bout, scope: Scope) -> Text {
+fn findings_for(bout: Bout, scope: Scope, window: Window) -> Text {
   claim if scope is :this_distance {
     result.starts_with("No opening") == every offset: Int { not is_opening(bout, offset) }
   }
@@ -40,7 +40,7 @@ fn findings_for(bout: Bout, scope: Scope) -> Text {
   claim if scope is :any_distance { result.starts_with("Open at") == is_ever_open(bout) }
 
   match scope {
-    :this_distance => report.counts(Band.new(bout), 1)
+    :this_distance => report.counts(Band.new(bout), window)
     :any_distance => report.worst_distances(DistanceMap.new(bout))
   }
 }
@@ -50,6 +50,7 @@ pub fn Picker.new(
   current: Bout,
   sequences: [Frozen<Sequence>],
   scope: Scope = :this_distance,
+  window: Window = 1,
 ) -> Picker {
   // Each row puts its sequence on this side, and keeps the opponent and the distance.
   claim result.choices.size == sequences.size and result.scope == scope
@@ -59,6 +60,7 @@ pub fn Picker.new(
       and choice.bout.right == (if side is :right { sequences[row] } else { current.right })
       and choice.bout.distance == current.distance
       and choice.scope == scope
+      and choice.window == window
   }
 
   choices = sequences.map(sequence => {
@@ -67,7 +69,7 @@ pub fn Picker.new(
       :right => Bout { ..current, right: sequence }
     }
 
-    Choice { name: sequence.name, bout, scope, findings: findings_for(bout, scope) }
+    Choice { name: sequence.name, bout, scope, window, findings: findings_for(bout, scope, window) }
   })
 
   current_name = if side is :left { current.left.name } else { current.right.name }

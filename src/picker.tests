@@ -25,16 +25,16 @@ fn answer_after(take picker: Picker, keys: Str) -> Answer {
   answer
 }
 
-fn compare_with_model(left: Fighter, right: Fighter, spare: Fighter, gap: Int) {
+fn compare_with_model(left: Fighter, right: Fighter, spare: Fighter, gap: Int, window: Window = 1) {
   fighters = [left, right, spare]
   sequences = List.filled_by(fighters.size, row => fighters[row].sequence("row-{row}"))
   current = Bout { left: sequences[0], right: sequences[1], distance: gap }
   for side in Side.all {
-    opened = Picker.new(side, current, sequences)
+    opened = Picker.new(side, current, sequences, window: window)
     lines = lines_of(opened)
     for row, fighter in fighters {
       (on_left, on_right) = if side is :left { (fighter, right) } else { (left, fighter) }
-      expect lines.has("row-{row} {counts(on_left, on_right, gap)}")
+      expect lines.has("row-{row} {counts(on_left, on_right, gap, window)}")
 
       :chosen(bout) = answer_after(opened, "{up}{down.repeat(row)}\r") else panic("Enter chooses")
       expect bout.left == sequences[if side is :left { row } else { 0 }]
@@ -56,6 +56,12 @@ test "each row counts the bout that choosing it would start" (
 test "each row has the model's counts at close quarters" {
   var rng = random.new(each(0..20))
   compare_with_model(brawler(edit rng), brawler(edit rng), brawler(edit rng), close_quarters)
+}
+
+test "with a window, each row has the model's counts" {
+  var rng = random.new(each(20..40))
+  fighters = List.filled_by(3, _ => brawler(edit rng))
+  compare_with_model(fighters[0], fighters[1], fighters[2], close_quarters, rng.between(2, 5))
 }
 
 test "it opens on the fighter who is on that side" {

@@ -91,7 +91,7 @@ fn Screen.follow_fighters(edit self) {
 
 fn Screen.open_picker(edit self, side: Side) {
   scope: Scope = if @survey is none { :this_distance } else { :any_distance }
-  @picker = Picker.new(side, @app.bout(), @sequences, scope)
+  @picker = Picker.new(side, @app.bout(), @sequences, scope, @app.window)
 }
 
 fn Screen.show_picker(edit self) {

@@ -116,3 +116,34 @@ test "at any offset, the window changes no line of the chart but the count's" {
   count = lines.size - 2
   expect lines[..count] == plain[..count] and lines[count + 1..] == plain[count + 1..]
 }
+
+test "a list opened from the chart doesn't count tight openings" {
+  lines = after(start(6, 100), "2")
+  top = lines.find("Sequence At this distance") else panic("no list")
+  expect lines[top + 1..top + 7] == [
+    "flowing-staff 1 opening, 1 trade",
+    "jab 1 opening, 3 trades",
+    "sealed-staff 1 opening, 1 trade",
+    "front-kick 1 opening, 2 trades",
+    "rising-palm 3 openings, 3 trades",
+    "unguarded-jab 1 opening, 1 trade",
+  ]
+
+  rising_palm = "2{down.repeat(3)}\r"
+  expect offset_after(start(6, 100), rising_palm) == "-6"
+  expect offset_after(start(6, 100), "{rising_palm}n") == "+14"
+}
+
+test "a list tells a sequence with only tight openings from one with none" {
+  lines = after(start(5), "1")
+  expect lines.has("flowing-staff Only tight openings, 2 trades")
+  expect lines.has("sealed-staff No opening, 3 trades")
+}
+
+test "the window changes nothing in a list opened from the map" {
+  keys = "m{each("1", "2")}"
+  plain = after(start(1), keys)
+  lines = after(start(65_535), keys)
+  expect lines.has("Sequence At any distance")
+  expect lines[..lines.size - 2] == plain[..lines.size - 2]
+}
