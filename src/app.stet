@@ -79,12 +79,15 @@ pub fn App.next_opening(edit self) {
   }
 
   // No wide opening is passed over, and it only stays or goes back if none is ahead.
-  claim @band == old @band
+  claim @band == old @band and @window == old @window
   claim every offset: Int {
     if offset > old @offset and starts_wide_opening(@band.bout, offset, @window) {
       old @offset < @offset <= offset
     }
   }
+
+  // Nor is one passed over in going around.
+  claim if @offset <= old @offset { is_at_first_opening(self) }
 
   openings = @band.wide_openings(@window)
   next = openings.first_where(opening => opening.first > @offset) else openings.first() else return
@@ -96,10 +99,16 @@ pub fn App.previous_opening(edit self) {
     if fits_window(@band.bout, offset, @window) { fits_window(@band.bout, @offset, @window) }
   }
 
-  claim @band == old @band
+  claim @band == old @band and @window == old @window
   claim every offset: Int {
     if offset < old @offset and starts_wide_opening(@band.bout, offset, @window) {
       offset <= @offset < old @offset
+    }
+  }
+
+  claim if @offset >= old @offset {
+    every offset: Int {
+      if starts_wide_opening(@band.bout, offset, @window) { offset <= @offset }
     }
   }
 
@@ -122,7 +131,7 @@ pub fn App.widen(edit self, length: Int) {
   // The findings are for the new distance, with the same fighters at the same timing.
   claim @band.bout.distance == max((old @band).bout.distance + length, 0)
   claim @band.bout.left == (old @band).bout.left and @band.bout.right == (old @band).bout.right
-  claim @offset == old @offset
+  claim @offset == old @offset and @window == old @window
 
   @set_bout(Bout { ..@bout(), distance: max(@bout().distance + length, 0) }, @offset)
 }
@@ -130,6 +139,7 @@ pub fn App.widen(edit self, length: Int) {
 // Keeps the same relative timing, as it's seen from the other side.
 pub fn App.swap(edit self) {
   claim identical(@band.bout, (old @band).bout.swapped()) and @offset == -(old @offset)
+  claim @window == old @window
 
   // A cursor that was moved is parked on the poses that it showed.
   claim if (old @parked_cursor) is not none {
@@ -143,6 +153,7 @@ pub fn App.swap(edit self) {
 // Changes the fighters, and starts again at the first wide opening.
 pub fn App.choose(edit self, bout: Bout) {
   claim identical(@band.bout, bout) and is_at_first_opening(self)
+  claim @window == old @window
 
   self = App { ..App.new(bout, @window), zoom: @zoom }
 }

@@ -27,6 +27,10 @@ pub spec fn is_opening(bout: Bout, offset: Int) -> Bool {
   any frame in 0..bout.left.length { right_is_first(bout, offset, frame) }
 }
 
+pub spec fn is_all_open(bout: Bout, first: Int, last: Int) -> Bool {
+  first <= last and every offset in first..=last { is_opening(bout, offset) }
+}
+
 // A whole window of offsets is open, from `first` on.
 pub spec fn fits_window(bout: Bout, first: Int, window: Window) -> Bool {
   every offset in first..first + window { is_opening(bout, offset) }
@@ -34,6 +38,11 @@ pub spec fn fits_window(bout: Bout, first: Int, window: Window) -> Bool {
 
 pub spec fn starts_wide_opening(bout: Bout, offset: Int, window: Window) -> Bool {
   fits_window(bout, offset, window) and not is_opening(bout, offset - 1)
+}
+
+pub spec fn has_only_tight_openings(bout: Bout, window: Window) -> Bool {
+  (any offset: Int { is_opening(bout, offset) })
+    and every offset: Int { not fits_window(bout, offset, window) }
 }
 
 spec fn left_is_first(bout: Bout, offset: Int, frame: Int) -> Bool {
@@ -256,7 +265,38 @@ pub fn Band.openings(self) -> List<Stretch> {
 }
 
 pub fn Band.wide_openings(self, window: Window) -> List<Stretch> {
-  @openings().filter(opening => opening.width() >= window)
+  // Each is a whole opening, and isn't tight.
+  claim every stretch in result {
+    is_all_open(@bout, stretch.first, stretch.last)
+      and starts_wide_opening(@bout, stretch.first, window)
+      and not is_opening(@bout, stretch.last + 1)
+  }
+
+  // No gap that a player could hit is left out.
+  claim every offset: Int {
+    if fits_window(@bout, offset, window) {
+      result.any(stretch => stretch.first <= offset and offset + window - 1 <= stretch.last)
+    }
+  }
+
+  claim every stretch in result { @first() <= stretch.first <= @last() }
+  claim are_apart(result)
+  claim if window == 1 { result == @openings() }
+
+  openings = @openings()
+  prove every opening in openings { is_all_open(@bout, opening.first, opening.last) }
+  prove every opening in openings { not is_opening(@bout, opening.first - 1) }
+  prove every opening in openings { not is_opening(@bout, opening.last + 1) }
+  prove every offset: Int {
+    if fits_window(@bout, offset, window) {
+      openings.any(opening => opening.first <= offset and offset + window - 1 <= opening.last)
+    }
+  } by {
+    prove is_opening(@bout, offset)
+    prove openings.any(opening => opening.first <= offset <= opening.last)
+  }
+
+  openings.filter(opening => opening.width() >= window)
 }
 
 pub fn Band.has_trade(self) -> Bool {

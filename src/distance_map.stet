@@ -1,7 +1,7 @@
 // The band at every distance, in rows of distances that share one.
 import ./band {
-  Band, Stretch, is_countable, is_opening, is_verdict, mirror_of, swapping_mirrors_the_verdict,
-  verdict_of,
+  Band, Stretch, is_all_open, is_countable, is_opening, is_verdict, mirror_of,
+  swapping_mirrors_the_verdict, verdict_of,
 }
 import ./bout { Bout }
 import ./geometry { Span, endless, includes }
@@ -24,10 +24,6 @@ spec fn can_trade(bout: Bout) -> Bool {
 
 pub spec fn risk_of(bout: Bout) -> Risk {
   if is_open(bout) { :open } else if can_trade(bout) { :only_trades } else { :safe }
-}
-
-pub spec fn is_all_open(bout: Bout, first: Int, last: Int) -> Bool {
-  first <= last and every offset in first..=last { is_opening(bout, offset) }
 }
 
 // The offsets are all open, and any other such run is narrower, or as wide and no earlier.

@@ -2,7 +2,7 @@
 // look compares every reply.
 import extra/term_ui as ui
 import extra/tui
-import ./band { Band, Window, is_opening }
+import ./band { Band, Window, has_only_tight_openings, is_opening }
 import ./bout { Bout }
 import ./distance_map { DistanceMap, is_ever_open }
 import ./palette { Side, muted }
@@ -35,6 +35,10 @@ const min_findings_width = 40
 fn findings_for(bout: Bout, scope: Scope, window: Window) -> Text {
   claim if scope is :this_distance {
     result.starts_with("No opening") == every offset: Int { not is_opening(bout, offset) }
+  }
+
+  claim if scope is :this_distance {
+    result.starts_with("Only tight openings") == has_only_tight_openings(bout, window)
   }
 
   claim if scope is :any_distance { result.starts_with("Open at") == is_ever_open(bout) }

@@ -1,7 +1,7 @@
 // The findings, in words.
 import ./app { App }
 import ./axis { Zoom }
-import ./band { Band, Stretch, Window, is_opening }
+import ./band { Band, Stretch, Window, fits_window, has_only_tight_openings, is_opening }
 import ./distance_map { DistanceMap, is_ever_open }
 import ./geometry { Span, endless }
 import ./sequence { Sequence }
@@ -62,6 +62,7 @@ pub fn sharing_note(zoom: Zoom) -> Text {
 // The counts come first, since a narrow screen cuts the lists short.
 pub fn openings(band: Band, window: Window) -> Text {
   claim result.starts_with("No opening") == every offset: Int { not is_opening(band.bout, offset) }
+  claim result.starts_with("Only tight openings") == has_only_tight_openings(band.bout, window)
 
   found = band.wide_openings(window)
   trades = band.stretches(:trade)
@@ -74,6 +75,12 @@ pub fn openings(band: Band, window: Window) -> Text {
 // Tight openings aren't counted, but a bout that has one is never said to have no opening.
 pub fn counts(band: Band, window: Window) -> Text {
   claim result.starts_with("No opening") == every offset: Int { not is_opening(band.bout, offset) }
+  claim result.starts_with("Only tight openings") == has_only_tight_openings(band.bout, window)
+
+  prove if band.openings().first() is some(found) { is_opening(band.bout, found.first) }
+  prove if band.wide_openings(window).first() is some(found) {
+    fits_window(band.bout, found.first, window)
+  }
 
   opening_count = band.wide_openings(window).size
   trade_count = band.stretches(:trade).size
