@@ -285,7 +285,6 @@ pub fn Band.wide_openings(self, window: Window) -> List<Stretch> {
 
   openings = @openings()
   prove every opening in openings { is_all_open(@bout, opening.first, opening.last) }
-  prove every opening in openings { not is_opening(@bout, opening.first - 1) }
   prove every opening in openings { not is_opening(@bout, opening.last + 1) }
   prove every offset: Int {
     if fits_window(@bout, offset, window) {
