@@ -15,15 +15,26 @@ fn wait_for(terminal: net.Conn, edit screen: tui.Pane, text: Str) {
 }
 
 // Each step is the keys to type, and the text that they should bring up.
-pub fn play(moves: Str, steps: [(Str, Str)]) {
+pub fn play(moves: Str, steps: [(Str, Str)], window: Int? = none) {
   io.with_temp_folder(folder => {
     io.save("{folder}/test.moves", moves)
-    play_file("{folder}/test.moves", steps)
+    play_file("{folder}/test.moves", steps, window)
   })
 }
 
-fn play_file(file: Path, steps: [(Str, Str)]) {
+fn command_for(file: Path, window: Int?) -> exec.Command {
+  name = exec.any_argument(file.display())
+  if window is some(frames) {
+    // A command that has an option has to be written out whole, so env starts the program.
+    path = exec.any_argument(Env.get("PROGRAM") else panic("PROGRAM isn't set"))
+    return "env {path} --window {frames} {name}"
+  }
+
   program = settings.program("PROGRAM") else panic("PROGRAM isn't set")
+  "{program} {name}"
+}
+
+fn play_file(file: Path, steps: [(Str, Str)], window: Int?) {
   options = exec.Start {
     input: :terminal,
     output: :terminal,
@@ -32,8 +43,7 @@ fn play_file(file: Path, steps: [(Str, Str)]) {
     input_permit: exec.any_input(),
   }
 
-  :started(child) = exec.start("{program} {exec.any_argument(file.display())}", options)
-    else panic("it didn't start")
+  :started(child) = exec.start(command_for(file, window), options) else panic("it didn't start")
   terminal = Exec.stream(child, :input) else panic("it has no terminal")
   var screen = tui.Pane.new(80, 24, 0)
   for (keys, text) in steps {

@@ -47,6 +47,26 @@ const largest_numbers = """
     play lunge
   """
 
+// The reply strikes on one frame. The other fighter can be hit for one frame fewer than the largest
+// window, and later for just as many.
+const largest_window = """
+  distance 0
+  stance guard
+  move sway
+    frames 65534
+      vulnerable -1 0 2 1
+    frames 1
+    frames 65535
+      vulnerable -1 0 2 1
+  move tap
+    frames 1
+      strike -1 0 2 1
+  sequence sway from guard
+    play sway
+  sequence tap from guard
+    play tap
+  """
+
 fn main() {
   driver.play(a_minute_each(), [
     ("", "No opening at this distance."),
@@ -67,4 +87,17 @@ fn main() {
     ("n", "Offset -1: an opening. Right lands first on frame 65535, during slip."),
     ("m", "Open at 0 to 4294967292."),
   ])
+
+  driver.play(largest_numbers, [("", "Only tight openings at this distance.")], window: 2)
+  driver.play(
+    largest_window,
+    [
+      ("", "1 opening at this distance. Open: +65535 to +131069."),
+      ("aa", "Offset +65533: an opening."),
+      ("p", "Offset +65535: an opening."),
+      ("2", "At this distance"),
+      ("\rm", "Widest opening: 65,535 frames, +65535 to +131069, at distance 0."),
+    ],
+    window: 65_535,
+  )
 }
