@@ -28,17 +28,25 @@ Build it with `stet build`, and use a terminal of 80 by 24 or more.
 
     tmp/main                       # shows the sample
     tmp/main examples/staff.moves --left sealed-staff --right front-kick --distance 120
+    tmp/main --window 3            # passes over openings of one or two frames
 
 | Keys | |
 |-|-|
 | `←` `→` | Move the cursor a frame, or ten with Shift. Enter has it follow the first hit again |
 | `a` `d` | Slide the reply a frame, or ten with `A` `D` |
-| `n` `p` | Go to the next or previous opening |
+| `n` `p` | Go to the next or previous opening that isn't tight |
 | `↑` `↓` | Change the distance by 1, or by 10 with Page Up and Page Down |
 | `+` `-` `0` | Zoom in, out, or to the whole chart |
 | `1` `2` | Choose the left or right sequence, from a list that counts the openings with each |
 | `m` | Map the openings at every distance |
 | `s` `?` `q` | Swap the fighters, show help, quit |
+
+## Tight openings
+A player can't reliably time a reply to one or two frames. With `--window FRAMES`, from 1 to 65535, an opening that has fewer offsets than that is *tight*. The window is 1 if it's left out, so that none is.
+
+Tight openings are left out of the count and the `Open:` list, and out of the counts in a `1` or `2` list opened from the chart. The chart doesn't start at one, and its `n` and `p` pass over them. If all of a bout's openings are tight, the count reads "Only tight openings", since "No opening" always means that no timing has one.
+
+The band still shows a tight opening as `R`, and you can slide to it and read its outcome. Trades are counted at any width. In the map, the window changes only the line about the selected row.
 
 ## The map
 The chart answers for one distance. To see whether a sequence can *ever* be interrupted, press `m`. Each row has the band that its distances share. This is part of sealed-staff against front-kick:
@@ -99,12 +107,14 @@ For any moves, at any distance and offset:
 - The outcome is the earliest such frame. It's a trade if both land on it, and a miss only if nobody ever lands.
 - Swapping the fighters mirrors the outcome.
 - Each offset in the band has its true outcome, and no opening or trade lies beyond its ends.
-- The list of openings has every offset at which the reply lands first and alone during the left sequence, and no others. It's in order, and neighboring offsets are one opening. Below the chart, the count reads "No opening" exactly when there's none, and the chosen offset is called "an opening" exactly when it is one.
+- The list of openings has every offset at which the reply lands first and alone during the left sequence, and no others. It's in order, and neighboring offsets are one opening. Below the chart, the count reads "No opening" exactly when there's none, even a tight one, and the chosen offset is called "an opening" exactly when it is one.
+- Leaving out the tight openings keeps every other one, whole and in order, and with a window of 1 it keeps them all. The count reads "Only tight openings" exactly when there are openings and all of them are tight. Writing out the number and the `Open:` list is only tested.
 - Several offsets that are summed up as one get the first outcome that any of them has, in the order of the table above. So a sum never hides an opening, or passes off a hit as a miss. Zoomed out to the whole chart, on four columns or more, every offset in the band has a column on the screen.
 - A ruler classes each frame by its rectangles as striking, vulnerable or unable to be hit. Several frames count as striking exactly when one of them is.
 - The scene that the picture is drawn from has both fighters' rectangles for its frame, and its hits cover just the area where a strike lies on the other's vulnerable area.
-- Each row of the `1` and `2` lists stands for the bout with its sequence on that side, and its count reads "No opening" exactly when that bout has none. In a list opened from the map, it reads "Open at" exactly when some distance has an opening.
-- The band is for the fighters and the distance that it was last given. A new chart starts at its first opening, and going to the next or previous one reaches a real opening if there's any, without passing over one on the way. Which one it goes around to at either end is only tested.
+- Each row of the `1` and `2` lists stands for the bout with its sequence on that side, and its count reads "No opening" exactly when that bout has none, and "Only tight openings" exactly when all that it has are tight. In a list opened from the map, it reads "Open at" exactly when some distance has an opening.
+- The band is for the fighters and the distance that it was last given. The window has no part in it, or in an offset's outcome, and is kept through swaps and changes of fighter or distance.
+- A new chart starts at its first opening that isn't tight. Going to the next or previous one reaches such an opening if there's any, without passing over one on the way, even when it goes around. Handing `--window` to the chart, its lists and the map is only tested.
 - The first bout has the sequences and the distance that any `--left`, `--right` and `--distance` name.
 - Once the reader has found a mistake in a file, nothing is charted.
 
@@ -122,7 +132,7 @@ The proofs cover calls that return. Arithmetic is checked for overflow at run ti
 The proofs don't cover turning a file's text into moves or finding its mistakes, and they stop before anything is drawn. Slow models in src/model.tests, src/chart_model.tests and src/map_model.tests check most of the rest, on generated fighters:
 - **Reading a file.** Written files give every frame the model's pose and move, and a bad line put anywhere is refused with its number.
 - **Drawing.** The band's letters, the rulers' marks, the names of moves and every cell of the picture are compared at several sizes.
-- **Keys and words.** After each of the chart's keys, the outcome, the lists of openings and trades, the cursor and both fighters' lists are the model's. So are the counts in the `1` and `2` lists.
+- **Keys and words.** After each of the chart's keys, the outcome, the lists of openings and trades, the cursor and both fighters' lists are the model's. So are the counts in the `1` and `2` lists. These are compared with and without a window, as are the map's findings.
 - **The map.** Its labels and letters are compared at several widths. After each of its keys, the selected row and the findings are the model's, and so is the chart that Enter or `m` returns to. So are the distances in its `1` and `2` lists.
 
-Examples cover the options, exit codes, messages for mistakes, colors, help, the zoom's steps, scrolling, and how the parts are put together on the screen. Scripts in test/ have the built program chart and map the sample, one-minute sequences in small and large numbers, and the largest numbers that a file can hold.
+Examples cover the options, exit codes, messages for mistakes, colors, help, the zoom's steps, scrolling, and how the parts are put together on the screen. Scripts in test/ have the built program chart and map the sample, one-minute sequences in small and large numbers, the largest numbers that a file can hold, and the largest window. Another reads `--help`.
