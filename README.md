@@ -44,7 +44,7 @@ Build it with `stet build`, and use a terminal of 80 by 24 or more.
 ## Tight openings
 A player can't reliably time a reply to one or two frames. With `--window FRAMES`, from 1 to 65535, an opening that has fewer offsets than that is *tight*. The window is 1 if it's left out, so that none is.
 
-Tight openings are left out of the count and the `Open:` list, and out of the counts in a `1` or `2` list opened from the chart. The chart doesn't start at one, and its `n` and `p` pass over them. If all of a bout's openings are tight, the count reads "Only tight openings", since "No opening" always means that no timing has one.
+Tight openings are left out of the count and the `Open:` list, and out of the counts in a `1` or `2` list opened from the chart. The chart passes over them in choosing where to start, and so do its `n` and `p`. If all of a bout's openings are tight, the chart starts at offset 0, and the count reads "Only tight openings", since "No opening" always means that no timing has one.
 
 The band still shows a tight opening as `R`, and you can slide to it and read its outcome. Trades are counted at any width. In the map, the window changes only the line about the selected row.
 
@@ -101,35 +101,45 @@ sequence counter from guard
 Names are single words, and are defined above their uses. `#` starts a comment, so it can't be in a name or right after one. Frames may have any number of rectangles, and those with no `vulnerable` line can't be hit. Lengths are whole 32-bit numbers in your game's units, and one `frames` line counts up to 65,535. The file is UTF-8, and its lines end with LF or CR LF. A file with a mistake is refused, with the line.
 
 ## What's proved
-For any moves, at any distance and offset:
-- Moves are laid end to end as they're given. Each hold keeps its frames and its rectangles, moved forward by all the steps so far, and the fighter waits in the stance before and after.
-- A fighter lands on a frame exactly when one of their striking areas shares some area with one of the other's vulnerable areas on that frame.
-- The outcome is the earliest such frame. It's a trade if both land on it, and a miss only if nobody ever lands.
-- Swapping the fighters mirrors the outcome.
-- Each offset in the band has its true outcome, and no opening or trade lies beyond its ends.
-- The list of openings has every offset at which the reply lands first and alone during the left sequence, and no others. It's in order, and neighboring offsets are one opening. Below the chart, the count reads "No opening" exactly when there's none, even a tight one, and the chosen offset is called "an opening" exactly when it is one.
-- Leaving out the tight openings keeps every other one, whole and in order, and with a window of 1 it keeps them all. The count reads "Only tight openings" exactly when there are openings and all of them are tight. Writing out the number and the `Open:` list is only tested.
-- Several offsets that are summed up as one get the first outcome that any of them has, in the order of the table above. So a sum never hides an opening, or passes off a hit as a miss. Zoomed out to the whole chart, on four columns or more, every offset in the band has a column on the screen.
-- A ruler classes each frame by its rectangles as striking, vulnerable or unable to be hit. Several frames count as striking exactly when one of them is.
-- The scene that the picture is drawn from has both fighters' rectangles for its frame, and its hits cover just the area where a strike lies on the other's vulnerable area.
-- Each row of the `1` and `2` lists stands for the bout with its sequence on that side, and its count reads "No opening" exactly when that bout has none, and "Only tight openings" exactly when all that it has are tight. In a list opened from the map, it reads "Open at" exactly when some distance has an opening.
-- The band is for the fighters and the distance that it was last given. The window has no part in it, or in an offset's outcome, and is kept through swaps and changes of fighter or distance.
-- A new chart starts at its first opening that isn't tight. Going to the next or previous one reaches such an opening if there's any, without passing over one on the way, even when it goes around. Handing `--window` to the chart, its lists and the map is only tested.
-- The first bout has the sequences and the distance that any `--left`, `--right` and `--distance` name.
-- Once the reader has found a mistake in a file, nothing is charted.
+These hold for any moves, at any distance and offset. They're about the answers that the program works out. Getting the file, the options and the keys to that code, and its answers onto the screen, is only tested. So is every word and number on the screen, apart from the phrases quoted here.
 
-And for the map of any two sequences:
+Hits:
+- Moves are laid end to end as they're given. Each `frames` block keeps its length and its rectangles, moved forward by all the steps so far, and the fighter waits in the stance before and after.
+- A fighter lands on a frame exactly when one of their striking areas shares some area with one of the other's vulnerable areas on that frame.
+- The earliest such frame decides the outcome. It's a trade if both land on it, and a miss only if nobody ever lands.
+- Swapping the fighters mirrors the outcome.
+
+Openings:
+- Each offset in the band has its true outcome, whatever the window, and no opening or trade lies beyond the band's ends.
+- The openings hold every offset at which the reply lands first and alone during the left sequence, and no others. They're in order, and neighboring offsets are one opening.
+- A window leaves out just the tight openings, and keeps the rest whole and in order. A window of 1 leaves out none.
+- A count reads "No opening" exactly when there's none, not even a tight one. It reads "Only tight openings" exactly when there are some and all are tight.
+- The chosen offset is called "an opening" exactly when it is one.
+
+The chart:
+- Once a mistake has been found in a file, nothing is charted. Finding the mistakes is only tested.
+- The chart starts with the sequences and the distance that `--left`, `--right` and `--distance` name, if they're given.
+- After a swap, or a change of fighter or distance, the band is for the new fighters and distance, and the window is the same.
+- If there's an opening that isn't tight, a new chart starts at the first one. Going to the next or previous lands in such an opening and skips none, even when it goes around. That it lands at the opening's start is only tested, as is what happens when there's none.
+- Offsets that share a column get the first outcome that any of them has, in the order of the table of letters above. So sharing never hides an opening, or passes off a hit as a miss.
+- Zoomed out to the whole chart, on four columns or more, every offset in the band has a column.
+- A ruler classes each frame by its rectangles as striking, vulnerable or unable to be hit. Frames that share a column count as striking exactly when one of them is.
+- The picture is made from both fighters' rectangles for its frame, and its hits cover just the area where a strike lies on the other's vulnerable area.
+- Each row of a `1` or `2` list is worked out with its own sequence on that side, against the same opponent. In a list opened from the map, a row reads "Open at" exactly when some distance has an opening. Choosing between its other two wordings is only tested.
+
+The map, where tight openings count like any other:
 - The rows cover every distance from 0 up, in order and with no overlap. At each of its distances, a row has exactly the chart's band, and neighboring rows have different bands.
-- The open distances are just those with an opening, and those with only trades are just those with a trade and no opening. Each list is in order, with neighbors joined. The findings begin "No opening at any distance" exactly when that's true. Writing out the numbers is only tested.
+- The open distances are just those with an opening, and those with only trades are just those with a trade and no opening. Each list is in order, with neighbors joined. The findings begin "No opening at any distance" exactly when that's true.
 - The widest opening is real, no distance has a wider one, and ties go to the nearest distance and then the earliest offset.
 - Swapping the fighters keeps each row's distances, and mirrors its band.
-- A new map selects the row that holds the chart's distance. Going to the next or previous row with an opening reaches one if there's any, without passing over one, even when it goes around. The bout that a row gives the chart has the map's fighters and one of that row's distances.
-- The rows that are chosen to be drawn include the selected one. Given four columns or more for the band, every offset has a column.
+- A new map selects the row that holds the chart's distance. Going to the next or previous row with an opening reaches one if there's any, and skips none, even when it goes around.
+- Charting a row uses the map's fighters and one of that row's distances.
+- If there's room for any row, the selected one is in sight. Given four columns or more for the band, every offset has a column.
 
 The proofs cover calls that return. Arithmetic is checked for overflow at run time, as is the rule that a rectangle has some area.
 
 ## What's only tested
-The proofs don't cover turning a file's text into moves or finding its mistakes, and they stop before anything is drawn. Slow models in src/model.tests, src/chart_model.tests and src/map_model.tests check most of the rest, on generated fighters:
+Slow models in src/model.tests, src/chart_model.tests and src/map_model.tests check most of what the proofs leave out, on generated fighters:
 - **Reading a file.** Written files give every frame the model's pose and move, and a bad line put anywhere is refused with its number.
 - **Drawing.** The band's letters, the rulers' marks, the names of moves and every cell of the picture are compared at several sizes.
 - **Keys and words.** After each of the chart's keys, the outcome, the lists of openings and trades, the cursor and both fighters' lists are the model's. So are the counts in the `1` and `2` lists. These are compared with and without a window, as are the map's findings.
