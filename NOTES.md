@@ -1,9 +1,5 @@
 # Notes
 
-## Open questions
-1. What should a count say when there are openings, but all of them are tight? The ticket for `--window` keeps the counts' wording, which would give "No opening" and break rule 6. The rule is kept, so just there the count reads "Only tight openings", as in `Only tight openings, 2 trades at this distance. Trade: +10, +24.` Is that the wording you want, or should rule 6 leave out tight openings?
-2. Should the `?` screen mention `--window`? That ticket's "instructions" are taken to be README.md, since changing the `?` screen would break rule 13.
-
 ## Rules that must always hold
 1. A hit is shown only when a striking area overlaps a vulnerable one on the same whole frame, and no such overlap is missed.
 2. Whoever is said to land first has not been hit on that frame or any earlier one.
@@ -17,7 +13,7 @@
 10. Swapping the fighters keeps the distances of the map's rows, and mirrors each band.
 11. An opening at least as wide as the window is always counted and listed, and `n` and `p` never pass over it.
 12. The window never changes a band, or the outcome at any offset.
-13. With a window of 1, every screen is as it was before there was a window.
+13. A window of 1 leaves nothing out.
 
 ## Other rules that a user would notice
 - Before and after a sequence, a fighter stands in the stance that it names, and can be hit there. A stance with no vulnerable area acts as a guard.
