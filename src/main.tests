@@ -2,6 +2,7 @@
 import sockets { FakeSignals }
 import system { FakeDisk, FakeEnv, FakeLog, FakeStdin, FakeStdout }
 import unix { FakeTerminal }
+import extra/tui
 import ./chart_model { Press }
 
 with Env = FakeEnv.new(),
@@ -106,6 +107,50 @@ test "a file with a mistake is refused, and nothing is drawn" {
   expect run_with(["my.moves"], one_sequence + "play kick\n") == 1
   expect Log.lines == ["sparring: line 6: there's no move called 'kick' above"]
   expect Stdout.out.is_empty()
+}
+
+// The sample, with a # before each of these lines.
+fn commented_out(lines: [Str]) -> Text {
+  moves_file.sample.lines()
+    .map(line => if lines.has(line.trim()) { "#{line}" } else { "{line}" })
+    .join("\n")
+}
+
+const blank_line_refusal =
+  "a blank line separates this from the play line above, " + "so remove it or begin a new sequence"
+
+test "commenting out a sequence line doesn't give its moves to the sequence above" {
+  file = commented_out(["sequence front-kick from guard"])
+    .replace("\n\n#sequence", "\n{each("", "  ")}\n#sequence")
+    .replace("\n", each("\n", "\r\n"))
+  expect run_with(["my.moves"], file) == 1 and Stdout.out.is_empty()
+  expect Log.lines == ["sparring: line 113: {blank_line_refusal}"]
+}
+
+test "a comment below the blank line doesn't hide it" {
+  expect run_with(["my.moves"], commented_out(["sequence sealed-staff from ready"])) == 1
+  expect Log.lines == ["sparring: line 110: {blank_line_refusal}"]
+}
+
+// What the terminal showed just before the program left the full screen.
+fn last_screen() -> Text {
+  var pane = tui.Pane.new(80, 24, 0)
+  _ = pane.push(Stdout.out.cut_bytes("\x1b[?1049l").0)
+  pane.frame(0).text()
+}
+
+test "a whole sequence can be commented out, and one can begin with a blank line" {
+  file = each(
+    commented_out(["sequence front-kick from guard", "play front-kick"]),
+    moves_file.sample.replace(
+      "  play thrust sweep twirl overhead withdraw",
+      "\nplay thrust sweep twirl\n# more\nplay overhead withdraw",
+    ),
+  )
+
+  expect run_with(["my.moves", "--left", "sealed-staff"], file) == 0
+  expect last_screen().contains("Left: sealed-staff, 45 frames")
+  expect last_screen().contains("No opening, 3 trades at this distance. Trade: +10, +20, +29.")
 }
 
 test "a file in another encoding is refused with the line" {
