@@ -223,6 +223,58 @@ test "one bad line anywhere in a file is refused with its number" (
   }
 }
 
+// The kinds of line that can come between two play lines.
+table Filler       | text: Str    | is_blank: Bool {
+  empty            | ""           | true
+  spaces           | " \t "       | true
+  comment          | "# play jab" | false
+  indented_comment | "  #"        | false
+}
+
+type Fillers = List<Filler> where it.size <= 3
+
+test "the first play line that a blank line parts from its sequence's last is refused" (
+  gaps: List<(Fillers, Bool)>,
+) {
+  var lines = valid.lines().map(line => "{line}"), lengths: List<Int> = [15], parted: Int? = none
+  for index, (fillers, begins_sequence) in gaps {
+    lines += fillers.map(filler => "{filler.text}")
+    if begins_sequence {
+      lines.push("sequence s{index} from ready")
+      lines += fillers.map(filler => "{filler.text}")
+      lengths.push(0)
+    } else if parted is none and fillers.any(filler => filler.is_blank) {
+      parted = lines.size + 1
+    }
+
+    lines.push("play jab")
+    lengths[lengths.size - 1] += 5
+  }
+
+  text = lines.join(each("\n", "\r\n"))
+  expect refused_line(text) == parted
+  if parted is none {
+    expect parse(text).sequences.map(each => each.length) == lengths
+  }
+}
+
+test "a blank line anywhere else, or a comment anywhere, changes nothing" (
+  one: Fighter,
+  other: Fighter,
+  filler: Filler,
+) {
+  lines = file_of(one, other, 5)
+  expected = parse(lines.join("\n"))
+  for at in 0..=lines.size {
+    is_between_plays =
+      0 < at < lines.size and lines[at - 1..at + 1].all(line => line.starts_with("play"))
+    if filler.is_blank and is_between_plays { continue }
+    var spaced = copy lines
+    spaced.insert(at, filler.text)
+    expect parse(spaced.join("\n")) == expected
+  }
+}
+
 fn refused_line(text: Str) -> Int? {
   _ = parse(text) catch mistake { return mistake.line }
   none
