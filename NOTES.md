@@ -14,6 +14,7 @@
 11. An opening at least as wide as the window is always counted and listed, and `n` and `p` never pass over it.
 12. The window never changes a band, or the outcome at any offset.
 13. A window of 1 leaves nothing out.
+14. A `play` line never joins an earlier one across a blank line.
 
 ## Other rules that a user would notice
 - Before and after a sequence, a fighter stands in the stance that it names, and can be hit there. A stance with no vulnerable area acts as a guard.

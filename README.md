@@ -100,6 +100,8 @@ sequence counter from guard
 ```
 Names are single words, and are defined above their uses. `#` starts a comment, so it can't be in a name or right after one. Frames may have any number of rectangles, and those with no `vulnerable` line can't be hit. Lengths are whole 32-bit numbers in your game's units, and one `frames` line counts up to 65,535. The file is UTF-8, and its lines end with LF or CR LF. A file with a mistake is refused, with the line.
 
+A sequence can have several `play` lines, but one is refused if a blank line lies between it and that sequence's previous `play` line. That catches a `sequence` line that was commented out without its moves. It has a limit: with no blank line, the moves still join the sequence above. A blank line has only white space, so a comment isn't one. Blank lines are allowed everywhere else.
+
 ## What's proved
 These hold for any moves, at any distance and offset. They're about the answers that the program works out. Getting the file, the options and the keys to that code, and its answers onto the screen, is only tested. So is every word and number on the screen, apart from the phrases quoted here.
 

@@ -19,6 +19,7 @@ type Reader {
   line: Int = 1,
   block: Block = :outside,
   block_line: Int = 1,
+  has_blank_since_play: Bool = false,
   distance: Distance? = none,
   stances: Map<Text, Stance> = Map(),
   moves: Map<Text, Move> = Map(),
@@ -42,6 +43,7 @@ pub fn parse(text: Str) -> Library {
   var reader = Reader {}
   for index, line in text.trim_prefix("\u{feff}").lines() {
     reader.line = index + 1
+    if line.is_blank() { reader.has_blank_since_play = true }
     reader.read_line(reader.words_of(line))
   }
 
@@ -111,7 +113,7 @@ fn Reader.read_line(edit self, words: [Str]) {
     ["vulnerable", x, y, width, height] => @add_vulnerable(@rect(x, y, width, height))
     ["strike", x, y, width, height] => @add_strike(@rect(x, y, width, height))
     ["sequence", name, "from", stance] => @begin_sequence(name, stance)
-    ["play", _, ..] => for name in words[1..] { @play(name) }
+    ["play", _, ..] => @play_line(words[1..])
     [keyword, ..] => {
       form = usage(keyword) else fail @mistake("a line can't begin with '{keyword}'")
       fail @mistake("expected {form}")
@@ -205,6 +207,18 @@ fn Reader.add_strike(edit self, area: Rect) {
   }
 
   fail @mistake("a strike belongs below a move's frames")
+}
+
+// Moves below a blank line may have lost their own `sequence` line, so they don't join those above.
+fn Reader.play_line(edit self, names: [Str]) {
+  if @has_blank_since_play and @block is :sequence(playing) and not playing.moves.is_empty() {
+    fail @mistake(
+      "a blank line separates this from the play line above, so remove it or begin a new sequence"
+    )
+  }
+
+  @has_blank_since_play = false
+  for name in names { @play(name) }
 }
 
 fn Reader.play(edit self, name: Str) {
