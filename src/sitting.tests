@@ -34,7 +34,8 @@ pub fn chart_of(file: Str, left: Str, reply: Str, distance: Int, window: Window 
 pub fn Sitting.press(edit self, keys: Str) -> List<Text> {
   @session.send_keys(keys, uses_alt: false)
   edit screen = @screen
-  frame = @session.render((edit provider) => with ui.View = edit provider { view.show(edit screen) })
+  frame =
+    @session.render((edit provider) => with ui.View = edit provider { view.show(edit screen) })
   frame.text().lines().map(line => "{line.trim_end()}")
 }
 
