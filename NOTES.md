@@ -15,13 +15,15 @@
 12. The window never changes a band, or the outcome at any offset.
 13. A window of 1 leaves nothing out.
 14. A `play` line never joins an earlier one across a blank line.
+15. At 80 by 24, I can read every opening and trade that's counted, every distance in the map's findings, and every edge of every rectangle.
 
 ## Other rules that a user would notice
 - Before and after a sequence, a fighter stands in the stance that it names, and can be hit there. A stance with no vulnerable area acts as a guard.
 - A reply that lands before the sequence starts, or after it ends, isn't an opening. Nor is a trade, but trades are listed beside the openings.
 - Rectangles that only touch don't overlap.
 - A sequence's length has no limit, but the time to chart grows with its square. With a strike on every frame and nobody in reach, two sequences of 600 frames take 0.03 s, of 3,600 about 1 s, and of 14,400 about 20 s. That's paid again for each swap, change of distance and row of the `1` and `2` lists, and keys wait meanwhile, even Ctrl-C.
-- Findings that don't fit the screen end in `…`, and don't scroll. At 24 rows, a fighter's list holds eight rectangles. No key goes to a trade.
+- The `f` box fills the screen and always opens at its top. It doesn't open from a `1` or `2` list, whose cut rows end in a plain `…`. No key goes to a trade.
+- At 24 rows, a fighter's list holds eight rectangles.
 - Moves can't be piped in, since the keys come from standard input. That's refused with "can't use the terminal", and a shell's `<(command)` works instead.
 - There's no hit stun, blocking stun or pushback, and fighters pass through each other without turning. Only the first hit decides an outcome. Both sequences play on after it, and the cursor says "after first hit".
 - The chart's findings, and those of a list opened from it, are for the chosen distance only.

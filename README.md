@@ -39,12 +39,15 @@ Build it with `stet build`, and use a terminal of 80 by 24 or more.
 | `+` `-` `0` | Zoom in, out, or to the whole chart |
 | `1` `2` | Choose the left or right sequence, from a list that counts the openings with each |
 | `m` | Map the openings at every distance |
+| `f` | Read the findings and the rectangles in full |
 | `s` `?` `q` | Swap the fighters, show help, quit |
+
+A line of findings that's too long for the screen ends in `… f: more`. `f` opens a box with the outcome, the count with its lists, and all of both fighters' rectangles on the cursor's frame. `↑` `↓` and the page keys scroll it. Esc, `f` or `q` closes it, and nothing behind it has changed.
 
 ## Tight openings
 A player can't reliably time a reply to one or two frames. With `--window FRAMES`, from 1 to 65535, an opening that has fewer offsets than that is *tight*. The window is 1 if it's left out, so that none is.
 
-Tight openings are left out of the count and the `Open:` list, and out of the counts in a `1` or `2` list opened from the chart. The chart passes over them in choosing where to start, and so do its `n` and `p`. If all of a bout's openings are tight, the chart starts at offset 0, and the count reads "Only tight openings", since "No opening" always means that no timing has one.
+Tight openings are left out of the count and the `Open:` list, in the `f` box too, and out of the counts in a `1` or `2` list opened from the chart. The chart passes over them in choosing where to start, and so do its `n` and `p`. If all of a bout's openings are tight, the chart starts at offset 0, and the count reads "Only tight openings", since "No opening" always means that no timing has one.
 
 The band still shows a tight opening as `R`, and you can slide to it and read its outcome. Trades are counted at any width. In the map, the window changes only the line about the selected row.
 
@@ -74,6 +77,7 @@ The last line is about the selected row.
 | Enter | Chart the selected row |
 | Esc `m` | Go back to the chart |
 | `1` `2` | Choose a sequence, from a list that gives the open distances with each |
+| `f` | Read the map's findings in full |
 | `s` `?` `q` | As in the chart |
 
 ## The file of moves

@@ -33,11 +33,11 @@ test "q quits, and the terminal is put back" {
 test "a key right after Esc isn't lost, and nor is the Esc" { expect quits_after("?\x1bq") }
 
 test "typed ahead, each way to close a dialog works before any of the chart's keys" {
-  dialog = each("1\x1b", "1q", "1\r", "2\x1b", "?\x1b", "?q", "??")
+  dialog = each("1\x1b", "1q", "1\r", "2\x1b", "?\x1b", "?q", "??", "f\x1b", "fq", "ff")
   expect quits_after("{dialog}{each(Press.all).bytes}q")
 }
 
-test "q in a dialog closes only the dialog" { expect not quits_after(each("1q", "2q", "?q")) }
+test "q in a dialog closes only the dialog" { expect not quits_after(each("1q", "2q", "?q", "fq")) }
 
 test "Ctrl-C isn't a success" {
   run_as_written()
@@ -200,5 +200,5 @@ test "q quits from the map, and no key is lost on the way in or out" {
 }
 
 test "q in a dialog over the map closes only the dialog" {
-  expect not quits_after(each("m1q", "m2q", "m?q"))
+  expect not quits_after(each("m1q", "m2q", "m?q", "mfq"))
 }

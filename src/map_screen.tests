@@ -87,8 +87,8 @@ test "m maps sealed-staff against front-kick" {
   ]
 }
 
-test "findings that don't fit end in an ellipsis" {
-  expect findings(after(sealed(), "m", (40, 24))).all(line => line.ends_with("…"))
+test "findings that don't fit say how to read the rest" {
+  expect findings(after(sealed(), "m", (40, 24))).all(line => line.ends_with("… f: more"))
 }
 
 test "the arrows move one row and the page keys ten, and they stop at the ends" {

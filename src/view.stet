@@ -4,6 +4,7 @@ import extra/tui { Run, Style }
 import ./app { App }
 import ./band { Window }
 import ./bout { Bout }
+import ./findings
 import ./map_rows
 import ./palette { Side, muted, verdict_color }
 import ./picker { Picker, Scope }
@@ -34,10 +35,10 @@ const help = """
   m      Map the openings at every distance, or go back.
          There, ↑ ↓ PgUp PgDn n p select a row, w the one
          with the widest opening, and Enter charts it
+  f      Read the findings and the rectangles in full
 
   █ striking   ░ vulnerable   X a hit
   ─ can't be hit   · waiting, and vulnerable
-
   An opening is an offset at which the right fighter
   lands first, alone, during the left sequence.
   """
@@ -49,11 +50,12 @@ pub data Screen {
   survey: Survey? = none,
   picker: Picker? = none,
   is_help_open: Bool = false,
+  are_findings_open: Bool = false,
 }
 
 pub fn show(edit screen: Screen) {
   if screen.survey is some(survey) {
-    map(survey, screen.app.window)
+    ui.with_size((columns, _) => map(survey, screen.app.window, columns))
     screen.handle_map_keys()
   } else {
     ui.with_size((columns, _) => {
@@ -68,9 +70,11 @@ pub fn show(edit screen: Screen) {
   if ui.is_pressed(:char('1')) { screen.open_picker(:left) }
   if ui.is_pressed(:char('2')) { screen.open_picker(:right) }
   if ui.is_pressed(:char('?')) { screen.is_help_open = true }
+  if ui.is_pressed(:char('f')) { screen.are_findings_open = true }
   if ui.is_pressed(:char('q')) { ui.quit() }
   screen.show_picker()
   if screen.is_help_open { screen.show_help() }
+  if screen.are_findings_open { screen.show_findings() }
 }
 
 fn Screen.swap(edit self) {
@@ -114,23 +118,52 @@ fn Screen.show_help(edit self) {
   })
 }
 
-fn chart(app: App, columns: Int) {
+fn Screen.show_findings(edit self) {
+  lines = if @survey is some(survey) {
+    map_findings(survey, @app.window)
+  } else {
+    chart_findings(@app)
+  }
+
+  if findings.show_box(lines) { @are_findings_open = false }
+}
+
+fn chart_findings(app: App) -> List<Text> {
+  bout = app.bout()
+  frame = app.cursor()
+  scene = Scene.new(bout, app.offset, frame)
+  var lines: List<Text> = [report.outcome(app), report.openings(app.band, app.window)]
+  lines += ["", "{Side.left.title} fighter on frame {frame}:"]
+  lines += stage.describe(bout.left, frame, scene.left)
+  lines += ["", "{Side.right.title} fighter on frame {frame}:"]
+  lines + stage.describe(bout.right, frame - app.offset, scene.right)
+}
+
+fn map_findings(survey: Survey, window: Window) -> List<Text> {
+  var lines: List<Text> = [report.open_distances(survey.map)]
+  if report.widest_opening(survey.map) is some(line) { lines.push(line) }
+  lines + [report.openings(survey.map.band(survey.selected), window)]
+}
+
+fn chart(app: App, columns: Size) {
   header(app.bout(), "distance {app.bout().distance}")
   fighters(app, columns)
   ui.canvas(height: :fixed(timeline.height), (edit canvas) => timeline.draw(edit canvas, app))
   ui.styled_text(timeline.legend(), wraps: false)
-  ui.label(report.outcome(app), style: Style { color: verdict_color(app.verdict()), bold: true })
-  ui.label(report.openings(app.band, app.window))
+  outcome_style = Style { color: verdict_color(app.verdict()), bold: true }
+  findings.line(report.outcome(app), columns, outcome_style)
+  findings.line(report.openings(app.band, app.window), columns)
   ui.label(key_hints, style: muted)
 }
 
-fn map(survey: Survey, window: Window) {
+fn map(survey: Survey, window: Window, columns: Size) {
   header(survey.map.bout, "every distance")
   ui.canvas((edit canvas) => map_rows.draw(edit canvas, survey))
   ui.styled_text(timeline.legend(), wraps: false)
-  ui.label(report.open_distances(survey.map), style: Style { bold: true })
-  if report.widest_opening(survey.map) is some(line) { ui.label(line) }
-  ui.label(report.openings(survey.map.band(survey.selected), window))
+  for index, line in map_findings(survey, window) {
+    findings.line(line, columns, Style { bold: index == 0 })
+  }
+
   ui.label(map_key_hints, style: muted)
 }
 
