@@ -1,4 +1,5 @@
 // The lists beside the picture, on the whole screen.
+import random
 import ./sitting { Sitting, chart_of, dialog_rows, page_down }
 
 fn in_millimeters(more_bottoms: [Int]) -> Sitting {
@@ -50,4 +51,121 @@ test "f reaches all thirteen of each fighter's" {
   var designer = in_millimeters([100, 400, 700, 2000, 3000, 4000, 5000, 6000])
   seen = Set.of(dialog_rows(designer.press("f")) + dialog_rows(designer.press(page_down)))
   expect seen.count(row => row.contains(" x ")) == 26 and seen.has("░ x 1300..1700 y 6000..6300")
+}
+
+// A rectangle on the shared floor.
+data Edges { mark: Str, left: Int, right: Int, bottom: Int, top: Int }
+
+fn Edges.line(self) -> Text { "{@mark} x {@left}..{@right} y {@bottom}..{@top}" }
+
+// Short numbers are as likely as long ones.
+fn two_edges(edit rng: random.Rng, digits: Int) -> (Int, Int) {
+  most = Int(10).pow(rng.between(1, digits)) - 1
+  low = rng.between(-most, most - 1)
+  (low, rng.between(low + 1, most))
+}
+
+fn drawn_pose(edit rng: random.Rng, count: Int, digits: Int) -> List<Edges> {
+  strikes = rng.between(0, count)
+  List.filled_by(count, at => {
+    (left, right) = two_edges(edit rng, digits)
+    (bottom, top) = two_edges(edit rng, digits)
+    Edges { mark: if at < strikes { "█" } else { "░" }, left, right, bottom, top }
+  })
+}
+
+const distance = 700
+const step = 150
+
+// Writes a pose as it's measured by a fighter who has taken this many steps.
+fn written(pose: [Edges], steps: Int, is_left: Bool) -> Text {
+  var text = ""
+  for area in pose {
+    x = (if is_left { area.left } else { distance - area.right }) - steps * step
+    keyword = if area.mark == "█" { "strike" } else { "vulnerable" }
+    text.add("{keyword} {x} {area.bottom} {area.right - area.left} {area.top - area.bottom}\n")
+  }
+
+  text
+}
+
+// One fighter has these poses for a frame each. The other has none, so the chart starts on frame 0.
+fn posing(poses: [List<Edges>], is_left: Bool, size: (Int, Int), move: Str = "pose") -> Sitting {
+  var file = "stance guard\nmove bow\nframes 1\nmove {move}\n"
+  for at, pose in poses {
+    file.add("frames 1 step {step}\n{written(pose, at + 1, is_left)}")
+  }
+
+  file.add("sequence bow from guard\nplay bow\nsequence posing from guard\nplay {move}")
+  (left, right) = if is_left { ("posing", "bow") } else { ("bow", "posing") }
+  Sitting(chart_of(file, left, right, distance), size)
+}
+
+// Returns the picture's first column, and the one after its last.
+fn picture_columns(screen: [Text]) -> (Int, Int) {
+  floor = screen.first_where(line => line.contains("▔")) else panic("no floor")
+  marks = floor.char_list()
+  first = marks.find_where(mark => mark is '▔' | '▶' | '◀') else panic("no floor")
+  (first, first + marks.count(mark => mark is '▔' | '▶' | '◀'))
+}
+
+// The timeline and the lines below it take the last twelve rows.
+fn list_rows(screen: [Text], is_left: Bool) -> List<Text> {
+  (first, end) = picture_columns(screen)
+  screen[1..screen.size - 12].filter_map(line => {
+    var part = ""
+    for at, mark in line.char_list() {
+      if is_left and at < first or not is_left and at >= end { part.push_char(mark) }
+    }
+
+    if part.is_blank() { none } else { "{part.trim()}" }
+  })
+}
+
+test "any eight rectangles of up to four digits are whole, and the picture keeps its place" {
+  var rng = random.new(each(0..40))
+  is_left = each(true, false)
+  size = each((80, 24), (rng.between(80, 130), rng.between(24, 28)))
+  poses = List.filled_by(3, at => drawn_pose(edit rng, [2, 8, 8][at], rng.between(1, 4)))
+  var designer = posing(poses, is_left, size, "m".repeat(rng.between(1, 80)))
+  columns = picture_columns(designer.press(""))
+  for pose in poses {
+    rows = list_rows(designer.press(""), is_left)
+    expect rows.filter(row => row.contains(" x ")) == pose.map(area => area.line())
+    expect rows.has("can't be hit") == pose.all(area => area.mark == "█")
+    expect picture_columns(designer.press(sitting.right)) == columns
+  }
+
+  for key in ["d", "a", "a", "A"] { expect picture_columns(designer.press(key)) == columns }
+}
+
+test "eight of the longest lines fit, whatever else the list has to say" {
+  longest = Edges { mark: "█", left: -9999, right: -9998, bottom: -9999, top: -9998 }
+  is_left = each(true, false)
+  size = (each(80..=130), 24)
+  var designer = posing([List.filled(8, longest)], is_left, size, "m".repeat(99))
+  rows = list_rows(designer.press(""), is_left)
+  expect rows[0].ends_with("mm… 1/1")
+  expect rows[1..] == List.filled(8, longest.line()) + ["can't be hit"]
+}
+
+test "a stance's rectangles are whole, before a step and after it" {
+  (x, step_length, keys) = each((-9000, 9000, "A"), (0, -9000, "D"))
+  file = "stance low\nvulnerable {x} -9000 1 1\nmove leap\nframes 1 step {step_length}\n"
+    + "stance guard\nsequence leap from low\nplay leap\nsequence wait from guard\nplay leap"
+  var designer = Sitting(chart_of(file, "leap", "wait", 0))
+  expect list_rows(designer.press(keys), true).has("░ x -9000..-8999 y -9000..-8999")
+}
+
+test "with any rectangles, each that's listed is whole, and a mark says if some aren't" {
+  var rng = random.new(each(0..60))
+  is_left = each(true, false)
+  pose = drawn_pose(edit rng, rng.between(1, 14), 9)
+  var designer = posing([pose], is_left, (rng.between(69, 100), rng.between(20, 30)))
+  var entries: List<Text> = ["pose 1/1"]
+  entries += pose.map(area => area.line())
+  if pose.all(area => area.mark == "█") { entries.push("can't be hit") }
+  shown = list_rows(designer.press(""), is_left).join(" ")
+  cut_lists = List.filled_by(entries.size, count => "{entries[..count].join(" ")} … f: more")
+  expect shown == entries.join(" ") or cut_lists[2..].has(shown)
 }
