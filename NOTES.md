@@ -23,7 +23,8 @@
 - Rectangles that only touch don't overlap.
 - A sequence's length has no limit, but the time to chart grows with its square. With a strike on every frame and nobody in reach, two sequences of 600 frames take 0.03 s, of 3,600 about 1 s, and of 14,400 about 20 s. That's paid again for each swap, change of distance and row of the `1` and `2` lists, and keys wait meanwhile, even Ctrl-C.
 - The `f` box fills the screen and always opens at its top. It doesn't open from a `1` or `2` list, whose cut rows end in a plain `…`. No key goes to a trade.
-- At 24 rows, a fighter's list holds eight rectangles.
+- At 80 by 24 or larger, a fighter's list holds eight whole rectangles, for any edges from -9999 to 9999. If it's short of rows, a long name in its heading is cut first. Then the last rectangles are left out whole, and it ends in `… f: more`.
+- Both lists widen for the longest line that either fighter has on any frame, until the picture is down to a fifth of the screen, and longer lines wrap. So the picture's width can change with the fighters or the distance, but never with the cursor or the offset.
 - Moves can't be piped in, since the keys come from standard input. That's refused with "can't use the terminal", and a shell's `<(command)` works instead.
 - There's no hit stun, blocking stun or pushback, and fighters pass through each other without turning. Only the first hit decides an outcome. Both sequences play on after it, and the cursor says "after first hit".
 - The chart's findings, and those of a list opened from it, are for the chosen distance only.

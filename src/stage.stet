@@ -133,3 +133,41 @@ pub fn describe(sequence: Sequence, frame: Int, pose: Pose) -> List<Text> {
 }
 
 fn edges(area: Rect) -> Text { "x {area.left}..{area.right} y {area.bottom}..{area.top}" }
+
+// Returns the width of the longest line that `describe` gives any rectangle, on any frame.
+pub fn longest_line(bout: Bout) -> Int {
+  max(
+    most_of(bout.left, area => line_width(area)),
+    most_of(bout.right, area => line_width(area.mirrored(bout.distance))),
+  )
+}
+
+fn most_of(sequence: Sequence, measure: fn(Rect) -> Int) -> Int {
+  var most = 0
+  for area in sequence.before.vulnerable + sequence.after.vulnerable {
+    most = max(most, measure(area))
+  }
+
+  for phase in sequence.phases {
+    for area in phase.pose.vulnerable { most = max(most, measure(area)) }
+    for area in phase.pose.strikes { most = max(most, measure(area)) }
+  }
+
+  most
+}
+
+// This runs on every rectangle of a bout after each key, so it doesn't write the line out.
+fn line_width(area: Rect) -> Int {
+  "_ x .. y ..".size
+    + [area.left, area.right, area.bottom, area.top].sum(edge => number_width(edge))
+}
+
+fn number_width(number: Int) -> Int {
+  var width = if number < 0 { 2 } else { 1 }, rest = number / 10
+  while rest != 0 {
+    width += 1
+    rest /= 10
+  }
+
+  width
+}

@@ -62,6 +62,11 @@ test "the lists give each area's edges on the same floor" {
     == ["poke 5/9", "█ x 40..90 y 70..80", "░ x 90..110 y 0..100"]
 }
 
+test "a rectangle's line is as wide as it's measured to be" (area: Rect) {
+  lines = describe(poke(60), 0, Pose { vulnerable: [area] })
+  expect line_width(area) == lines[1].char_count()
+}
+
 test "the first mark is on the model's first hit" (left: Fighter, right: Fighter, gap: Gap) {
   bout = bout_of(left, right, gap)
   for offset in [-2, 0, 3] {

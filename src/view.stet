@@ -2,6 +2,7 @@
 import extra/term_ui as ui
 import extra/tui { Run, Style }
 import ./app { App }
+import ./area_list
 import ./band { Window }
 import ./bout { Bout }
 import ./findings
@@ -9,16 +10,13 @@ import ./map_rows
 import ./palette { Side, muted, verdict_color }
 import ./picker { Picker, Scope }
 import ./report
-import ./sequence { Pose, Sequence }
+import ./sequence { Sequence }
 import ./stage { Scene }
 import ./survey { Survey, starts_from }
 import ./timeline
 
 // How far the keys that move faster go.
 const long_step = 10
-
-// The lists of rectangles are left out if they would make the picture narrower than they are.
-const min_list_width = 23
 
 const key_hints = "←→ cursor  a d slide  ↑↓ distance  + - zoom  1 2 fighters  m map  ? more  q quit"
 const map_key_hints = "↑↓ select  n p openings  w widest  Enter chart it  Esc back  ? more  q quit"
@@ -188,22 +186,15 @@ fn fighters(app: App, columns: Int) {
   bout = app.bout()
   frame = app.cursor()
   scene = Scene.new(bout, app.offset, frame)
-  list_width = max(min_list_width, columns / 4)
-  has_lists = columns >= 3 * list_width
+  list_width = area_list.width_for(bout, columns)
   ui.row(height: :fill, gap: 1, () => {
-    if has_lists { area_list(:left, bout.left, frame, scene.left, list_width) }
-    ui.canvas((edit canvas) => stage.draw(edit canvas, bout, scene))
-    if has_lists {
-      area_list(:right, bout.right, frame - app.offset, scene.right, list_width)
+    if list_width is some(width) {
+      area_list.show(:left, stage.describe(bout.left, frame, scene.left), width)
     }
-  })
-}
 
-fn area_list(side: Side, sequence: Sequence, frame: Int, pose: Pose, width: Size) {
-  align: ui.Align = if side is :left { :left } else { :right }
-  ui.column(width: :fixed(width), padding: (0, 1), () => {
-    for index, line in stage.describe(sequence, frame, pose) {
-      ui.text(line, style: Style { color: side.color, bold: index == 0 }, align: align)
+    ui.canvas((edit canvas) => stage.draw(edit canvas, bout, scene))
+    if list_width is some(width) {
+      area_list.show(:right, stage.describe(bout.right, frame - app.offset, scene.right), width)
     }
   })
 }
