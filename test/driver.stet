@@ -34,16 +34,18 @@ fn command_for(file: Path, window: Int?) -> exec.Command {
   "{program} {name}"
 }
 
-fn play_file(file: Path, steps: [(Str, Str)], window: Int?) {
-  options = exec.Start {
+fn on_terminal() -> exec.Start {
+  exec.Start {
     input: :terminal,
     output: :terminal,
     rows: 24,
     columns: 80,
     input_permit: exec.any_input(),
   }
+}
 
-  :started(child) = exec.start(command_for(file, window), options) else panic("it didn't start")
+fn play_file(file: Path, steps: [(Str, Str)], window: Int?) {
+  :started(child) = exec.start(command_for(file, window), on_terminal()) else panic("it didn't start")
   terminal = Exec.stream(child, :input) else panic("it has no terminal")
   var screen = tui.Pane.new(80, 24, 0)
   for (keys, text) in steps {
@@ -58,4 +60,42 @@ fn play_file(file: Path, steps: [(Str, Str)], window: Int?) {
   // Read to the end, since it can't end while the terminal's buffer is full.
   while tasks.limit_waits(10s, () => terminal.next()) is not none {}
   if not exec.wait_for_end(child) is :exited(0) { panic("it didn't end cleanly") }
+}
+
+// Once the chart has appeared, types the keys, and then Ctrl-C a third of a second later.
+pub fn interrupt(moves: Str, keys: Str) {
+  io.with_temp_folder(folder => {
+    io.save("{folder}/test.moves", moves)
+    interrupt_file("{folder}/test.moves", keys)
+  })
+}
+
+fn interrupt_file(file: Path, keys: Str) {
+  :started(child) = exec.start(command_for(file, none), on_terminal()) else panic("it didn't start")
+  terminal = Exec.stream(child, :input) else panic("it has no terminal")
+  var output = List<u8>()
+  while not output.contains("quit") { output += terminal.next() else panic("it showed no chart") }
+
+  terminal.add(keys.bytes)
+  _ = tasks.sleep(333ms)
+  terminal.add("\x03".bytes)
+  started = Clock.monotonic()
+  tasks.limit_waits(2s, () => {
+    while terminal.next() is some(more) { output += more }
+  }) catch _ { panic("it was still running two seconds after Ctrl-C") }
+
+  if not exec.wait_for_end(child) is :exited(130) { panic("it didn't end with 130") }
+  expect_put_back(output)
+  Console.print("{(Clock.monotonic() - started).ms()} ms: Ctrl-C")
+}
+
+// Wrapping and the cursor are on. The mouse, the full screen, pastes and held updates are off.
+fn expect_put_back(output: [u8]) {
+  for mode in ["7h", "25h", "1000l", "1002l", "1006l", "1049l", "2004l", "2026l"] {
+    number = mode.first_bytes(mode.size - 1)
+    last = output.split(0x1b).filter(code => code.starts_with("[?{number}")).last()
+    if last is some(code) and not code.starts_with("[?{mode}") {
+      panic("the terminal's mode {number} wasn't put back")
+    }
+  }
 }
