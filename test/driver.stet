@@ -45,7 +45,8 @@ fn on_terminal() -> exec.Start {
 }
 
 fn play_file(file: Path, steps: [(Str, Str)], window: Int?) {
-  :started(child) = exec.start(command_for(file, window), on_terminal()) else panic("it didn't start")
+  :started(child) =
+    exec.start(command_for(file, window), on_terminal()) else panic("it didn't start")
   terminal = Exec.stream(child, :input) else panic("it has no terminal")
   var screen = tui.Pane.new(80, 24, 0)
   for (keys, text) in steps {
@@ -82,7 +83,9 @@ fn interrupt_file(file: Path, keys: Str) {
   started = Clock.monotonic()
   tasks.limit_waits(2s, () => {
     while terminal.next() is some(more) { output += more }
-  }) catch _ { panic("it was still running two seconds after Ctrl-C") }
+  }) catch _ {
+    panic("it was still running two seconds after Ctrl-C")
+  }
 
   if not exec.wait_for_end(child) is :exited(130) { panic("it didn't end with 130") }
   expect_put_back(output)
