@@ -16,12 +16,14 @@
 13. A window of 1 leaves nothing out.
 14. A `play` line never joins an earlier one across a blank line.
 15. At 80 by 24, I can read every opening and trade that's counted, every distance in the map's findings, and every edge of every rectangle.
+16. Ctrl-C never waits for a calculation.
 
 ## Other rules that a user would notice
 - Before and after a sequence, a fighter stands in the stance that it names, and can be hit there. A stance with no vulnerable area acts as a guard.
 - A reply that lands before the sequence starts, or after it ends, isn't an opening. Nor is a trade, but trades are listed beside the openings.
 - Rectangles that only touch don't overlap.
-- A sequence's length has no limit, but the time to chart grows with its square. With a strike on every frame and nobody in reach, two sequences of 600 frames take 0.03 s, of 3,600 about 1 s, and of 14,400 about 20 s. That's paid again for each swap, change of distance and row of the `1` and `2` lists, and keys wait meanwhile, even Ctrl-C.
+- A sequence's length has no limit, but the time to chart grows with its square. With a strike on every frame and nobody in reach, two sequences of 600 frames take 0.03 s, of 3,600 about 1 s, and of 14,400 about 20 s. That's paid again for each swap, change of distance and row of the `1` and `2` lists, and keys wait meanwhile, though none is lost or reordered.
+- Ctrl-C ends the program within two seconds. Keys that were typed before it get half a second to be carried out. Before the chart has appeared, it ends the program as SIGINT ends any other.
 - The `f` box fills the screen and always opens at its top. It doesn't open from a `1` or `2` list, whose cut rows end in a plain `…`. No key goes to a trade.
 - At 80 by 24 or larger, a fighter's list holds eight whole rectangles, for any edges from -9999 to 9999. If it's short of rows, a long name in its heading is cut first. Then the last rectangles are left out whole, and it ends in `… f: more`.
 - Both lists widen for the longest line that either fighter has on any frame, until the picture is down to a fifth of the screen, and longer lines wrap. So the picture's width can change with the fighters or the distance, but never with the cursor or the offset.
@@ -53,4 +55,4 @@ In the map:
 - The widest opening has the most offsets at any one distance. Ties go to the nearest distance, and then the earliest offset.
 - Enter returns to the chart at the selected row's nearest distance, or at the chart's own if the row holds it, and the chart starts again at its first opening that isn't tight. Esc and `m` return to the chart as it was, but for any change of fighters.
 - A list opened from the map gives each sequence's open distances, or else those with trades, or else "No opening". On a narrow screen, those are cut to as few as 40 columns before any name is.
-- The size of a game's units doesn't change how long a map takes, but the number of rows does. Two sequences of 3,600 frames take about as long as their chart if they stand still, and two or three times as long if they walk steadily. With a different step and different rectangles on every frame, in very fine units, 600 frames take 0.2 s and 3,600 take about 45 s. If both leap further than they reach and strike on every frame, 600 take 0.7 s and 1,800 take 20 s. That's paid again for each swap and row of the `1` and `2` lists, and keys wait meanwhile.
+- The size of a game's units doesn't change how long a map takes, but the number of rows does. Two sequences of 3,600 frames take about as long as their chart if they stand still, and two or three times as long if they walk steadily. With a different step and different rectangles on every frame, in very fine units, 600 frames take 0.2 s and 3,600 take about 45 s. If both leap further than they reach and strike on every frame, 600 take 0.7 s and 1,800 take 20 s. That's paid again for each swap and row of the `1` and `2` lists, and all keys but Ctrl-C wait meanwhile.

@@ -41,6 +41,7 @@ Build it with `stet build`, and use a terminal of 80 by 24 or more.
 | `m` | Map the openings at every distance |
 | `f` | Read the findings and the rectangles in full |
 | `s` `?` `q` | Swap the fighters, show help, quit |
+| Ctrl-C | Quit with code 130, even during a long calculation |
 
 A line of findings that's too long for the screen ends in `… f: more`. `f` opens a box with the outcome, the count with its lists, and all of both fighters' rectangles on the cursor's frame. `↑` `↓` and the page keys scroll it. Esc, `f` or `q` closes it, and nothing behind it has changed.
 

@@ -5,11 +5,13 @@ import cli
 import io
 import screen_io { ScreenIo }
 import system
+import tasks
 import terminal
 import extra/term_ui as ui
 import ./app { App }
 import ./band { Window }
 import ./bout { Bout }
+import ./keyboard
 import ./moves_file { Library, Mistake }
 import ./sequence { Sequence }
 import ./view { Screen }
@@ -34,19 +36,30 @@ type UnknownSequence { name: Text, known: List<Text> }
 const time_to_stop = 5s
 
 // Takes over the terminal, runs the view until it ends, and then puts the terminal back.
-fn run_on_screen(edit state: Screen) -> ui.Ending {
-  (ending, received) = terminal.full_screen(time_to_stop, screen => with ScreenIo = screen.io() {
-    // No key needs Alt, so Esc and a key that arrive together are two keys.
-    ui.run(
-      edit state,
-      ui.Options { uses_alt: false },
-      (edit draft, edit provider) => with ui.View = edit provider { view.show(edit draft) },
-    )
+fn run_on_screen(state: Screen) -> ui.Ending {
+  (ending, received) = terminal.full_screen(time_to_stop, screen => {
+    with keyboard.Typed = keyboard.Backlog {} {
+      // Only the first side of a race can start a thread.
+      tasks.race(keyboard.watch, () => run_view(state, screen)).1
+    }
   })
 
   // If a signal stopped the program, it exits by that signal once main has returned.
   if received is some(signal) { Signals.exit_with_signal(signal) }
   ending
+}
+
+fn run_view(take state: Screen, screen: terminal.Screen) -> ui.Ending {
+  with Stdin = keyboard.Relay {} {
+    with ScreenIo = screen.io() {
+      // No key needs Alt, so Esc and a key that arrive together are two keys.
+      ui.run(
+        edit state,
+        ui.Options { uses_alt: false },
+        (edit draft, edit provider) => with ui.View = edit provider { view.show(edit draft) },
+      )
+    }
+  }
 }
 
 fn load(file: cli.File?) -> Library {
@@ -98,13 +111,13 @@ fn main() -> u8 {
     return io.report(2, "sparring: there's no sequence called {e.name}. The choices are {known}")
   }
 
-  var state = Screen { app: App.new(bout, options.window), sequences: library.sequences }
-  ending = run_on_screen(edit state) catch e {
+  state = Screen { app: App.new(bout, options.window), sequences: library.sequences }
+  ending = run_on_screen(state) catch e {
     return io.report(1, "sparring: can't use the terminal: {e}")
   }
 
   match ending {
     :quit => 0
-    :interrupted => 130  // as a shell reports Ctrl-C
+    :interrupted => keyboard.interrupted_code
   }
 }

@@ -45,6 +45,14 @@ test "Ctrl-C isn't a success" {
   expect main() == 130
 }
 
+test "a q just before Ctrl-C still comes first" { expect quits_after("q\x03") }
+
+test "the program ends when its input does" {
+  run_as_written()
+  Stdin.stays_open = false
+  expect main() == 130 and Terminal.mode is :normal
+}
+
 test "the terminal is put back after SIGTERM" {
   run_as_written()  // If the signal were lost, the program would rightly keep running.
   Signals.after(1s, :term)
