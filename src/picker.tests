@@ -3,6 +3,7 @@ import extra/tui
 import ./map_model { list_entry, strips }
 import ./model { Fighter, Gap, brawler, close_quarters, counts, dodge, poke }
 import ./moves_file
+import ./sitting { Sitting, chart_of, dialog_rows }
 
 const up = "\x1b[A"
 const down = "\x1b[B"
@@ -132,4 +133,15 @@ test "a long list of distances is cut short, and leaves room for the names" {
   lines = lines_of(Picker.new(:right, current, library.sequences, :any_distance))
   expect lines.any(line => line.starts_with("{name} Open at 1001, 2001, ") and line.ends_with("…"))
   expect lines.has("post No opening")
+}
+
+test "two names that are cut to look the same can be told apart" {
+  names = [1, 2].map(level => "monk_staff_heavy_overhead_counter_charged_level_{level}")
+  file = moves_file.sample + names.map(name => "sequence {name} from guard\nplay jab\n").join("")
+  var designer = Sitting(chart_of(file, "flowing-staff", "jab", 150, 5))
+  first = dialog_rows(designer.press("2{down.repeat(5)}"))
+  expect first.count(row => row.ends_with("… Only tight openings, 2 trades")) == 2
+  expect first.has(names[0]) and not first.has(names[1])
+  second = dialog_rows(designer.press(down))
+  expect second.has(names[1]) and not second.has(names[0])
 }
