@@ -1,9 +1,11 @@
 import random
 import extra/tui
+import ./app { App }
 import ./map_model { list_entry, strips }
 import ./model { Fighter, Gap, brawler, close_quarters, counts, dodge, poke }
 import ./moves_file
 import ./sitting { Sitting, chart_of, dialog_rows }
+import ./view { Screen }
 
 const up = "\x1b[A"
 const down = "\x1b[B"
@@ -144,4 +146,34 @@ test "two names that are cut to look the same can be told apart" {
   expect first.has(names[0]) and not first.has(names[1])
   second = dialog_rows(designer.press(down))
   expect second.has(names[1]) and not second.has(names[0])
+}
+
+test "the selected name is whole in its row, or else below the list" {
+  scope = each(Scope.all)
+  width = each(80, 101)
+
+  // The second list is long enough to scroll.
+  count = each(2, 16)
+  var rng = random.new(count)
+  fighters = List.filled_by(count, _ => brawler(edit rng))
+  name_width = each(2..=150)
+  piece = ["n", "蹴", "kick-"][name_width % 3]
+  stem = piece.repeat((name_width - 2) / tui.display_width(piece))
+  names = List.filled_by(count, row => stem + row.zero_pad(name_width - tui.display_width(stem)))
+  sequences = List.filled_by(count, row => fighters[row].sequence(names[row]))
+  short = fighters[0].sequence("s")
+  current = Bout { left: short, right: short, distance: close_quarters }
+  var designer =
+    Sitting(Screen { app: App.new(current), sequences: [short] + sequences }, (width, 24))
+  expect below_list(designer.press(if scope is :any_distance { "m2" } else { "2" })) == ""
+  for name in names {
+    screen = designer.press(down)
+    is_in_row = dialog_rows(screen).any(row => row.starts_with("{name} "))
+    expect below_list(screen) == if is_in_row { "" } else { name }
+  }
+}
+
+// Only a name has no space in it.
+fn below_list(screen: [Text]) -> Text {
+  dialog_rows(screen).filter(row => not row.has(' ')).join("")
 }
