@@ -45,6 +45,8 @@ Build it with `stet build`, and use a terminal of 80 by 24 or more.
 
 A line of findings that's too long for the screen ends in `… f: more`. `f` opens a box with the outcome, the count with its lists, and all of both fighters' rectangles on the cursor's frame. `↑` `↓` and the page keys scroll it. Esc, `f` or `q` closes it, and nothing behind it has changed.
 
+In a `1` or `2` list, while the selected name is cut in its row, it's shown whole below the list. That holds for names up to 150 columns wide.
+
 ## Tight openings
 A player can't reliably time a reply to one or two frames. With `--window FRAMES`, from 1 to 65535, an opening that has fewer offsets than that is *tight*. The window is 1 if it's left out, so that none is.
 

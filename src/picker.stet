@@ -118,14 +118,24 @@ fn Picker.show_choices(edit self, findings_width: Size) {
     ui.TableColumn { title: @scope.title, width: :at_most(findings_width) },
   ]
 
+  // The names get the room that the findings in sight and any scrollbar leave, so a cell is asked.
+  var name_room: Size? = none
   @selected = ui.table_list(
     "choices",
     columns,
     @choices.size,
     @selected,
     height: :at_most(14),
-    (row, column) => ui.label(
-      if column == 0 { @choices[row].name } else { @choices[row].findings }
-    ),
+    (row, column) => if column == 0 {
+      ui.with_size(height: :fixed(1), (room, _) => {
+        name_room = room
+        ui.label(@choices[row].name)
+      })
+    } else {
+      ui.label(@choices[row].findings)
+    },
   )
+
+  name = @choices[@selected].name
+  if name_room is some(room) and tui.display_width(name) > room { ui.text(name) }
 }
