@@ -85,7 +85,10 @@ fn main() {
     ("", "1 opening at this distance. Open: -1."),
     ("++++++++++++++++++++d", "Offset 0: nobody lands."),
     ("n", "Offset -1: an opening. Right lands first on frame 65535, during slip."),
-    ("m", "Open at 0 to 4294967292."),
+    ("f", "░ x -2147483648..-1 y -2147483648..-1"),
+    ("fm", "Open at 0 to 4294967292."),
+    ("f", "│ Open at 0 to 4294967292."),
+    ("f", "every distance"),
   ])
 
   driver.play(largest_numbers, [("", "Only tight openings at this distance.")], window: 2)
