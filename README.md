@@ -149,9 +149,12 @@ The proofs cover calls that return. Arithmetic is checked for overflow at run ti
 
 ## What's only tested
 Slow models in src/model.tests, src/chart_model.tests and src/map_model.tests check most of what the proofs leave out, on generated fighters:
-- **Reading a file.** Written files give every frame the model's pose and move, and a bad line put anywhere is refused with its number.
+- **Reading a file.** Written files give every frame the model's pose and move, and a bad line put anywhere is refused with its number. So is a `play` line that a blank line parts from the one above, and no other blank line or comment changes anything.
 - **Drawing.** The band's letters, the rulers' marks, the names of moves and every cell of the picture are compared at several sizes.
 - **Keys and words.** After each of the chart's keys, the outcome, the lists of openings and trades, the cursor and both fighters' lists are the model's. So are the counts in the `1` and `2` lists. These are compared with and without a window, as are the map's findings.
 - **The map.** Its labels and letters are compared at several widths. After each of its keys, the selected row and the findings are the model's, and so is the chart that Enter or `m` returns to. So are the distances in its `1` and `2` lists.
+- **What doesn't fit.** On screens of 30 to 90 columns, each line of findings is whole or ends in `… f: more`, and scrolling the `f` box gives all of the model's words.
 
-Examples cover the options, exit codes, messages for mistakes, colors, help, the zoom's steps, scrolling, and how the parts are put together on the screen. Scripts in test/ have the built program chart and map the sample, one-minute sequences in small and large numbers, the largest numbers that a file can hold, and the largest window. Another reads `--help`.
+Other generated tests check that the lists beside the picture keep their rectangles whole while the picture stays in place, that a selected name of any width up to 150 can be read, and that keys typed at a busy program all arrive in order.
+
+Examples cover the options, exit codes, messages for mistakes, colors, help, the zoom's steps, scrolling, and how the parts are put together on the screen. Scripts in test/ have the built program chart and map the sample, one-minute sequences in small and large numbers, the largest numbers that a file can hold, and the largest window. Another reads `--help`, and another presses Ctrl-C while a band, a map, a list or the picture is being worked out. slow/interrupt.stet does that after a swap too. It takes minutes, so the gate leaves it out, and its first lines say how to run it.
