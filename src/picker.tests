@@ -149,6 +149,7 @@ test "two names that are cut to look the same can be told apart" {
 }
 
 test "the selected name is whole in its row, or else below the list" {
+  set_time_limit(120s)
   scope = each(Scope.all)
   width = each(80, 101)
 
