@@ -205,7 +205,7 @@ pub fn Band.verdict(self, offset: Int) -> Verdict {
   @verdicts[offset - @first()]
 }
 
-// The order of NOTES.md, first to last. It's written apart from `priority`, which it checks.
+// The order of README.md's table of letters. It's written apart from `priority`, which it checks.
 spec fn place_in_order(verdict: Verdict) -> Int {
   match verdict {
     :opening => 1
