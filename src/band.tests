@@ -1,12 +1,7 @@
-import ./model { Fighter, Gap, bout_of, play_out, poke }
-
-// Two pokes, which strike on frames 3, 4, 12 and 13, against one from a guard.
-fn pokes_against_guard() -> Band {
-  Band.new(Bout { left: poke(60, repeats: 2), right: poke(60, is_exposed: false), distance: 50 })
-}
+import ./model { Fighter, Gap, bout_of, play_out, poke, pokes }
 
 test "a reply from a guard finds the gap between two strikes" {
-  band = pokes_against_guard()
+  band = Band.new(pokes())
   expect band.openings() == [
     Stretch { first: -3, last: -1 },
     Stretch { first: 5, last: 8 },
@@ -17,7 +12,7 @@ test "a reply from a guard finds the gap between two strikes" {
 }
 
 test "a reply that lands before the sequence or after it isn't an opening" {
-  expect pokes_against_guard().verdict(each(-9, -4, 15, 18)) is :right_hits_stance
+  expect Band.new(pokes()).verdict(each(-9, -4, 15, 18)) is :right_hits_stance
 }
 
 test "a reply that's out of reach has no opening" {
@@ -27,7 +22,7 @@ test "a reply that's out of reach has no opening" {
 }
 
 test "offsets that share a column show an opening first, and then a trade" {
-  band = pokes_against_guard()
+  band = Band.new(pokes())
   expect band.summary(10, 17) == :opening and band.summary(9, 13) == :trade
   expect band.summary(19, 30) is none
 }
@@ -60,7 +55,7 @@ test "swapping the fighters mirrors the band" (left: Fighter, right: Fighter, ga
 }
 
 test "an opening that's exactly as wide as the window isn't tight" {
-  band = pokes_against_guard()
+  band = Band.new(pokes())
   expect band.wide_openings(1) == band.openings()
   expect band.wide_openings(3) == [Stretch { first: -3, last: -1 }, Stretch { first: 5, last: 8 }]
   expect band.wide_openings(4) == [Stretch { first: 5, last: 8 }]

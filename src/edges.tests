@@ -1,6 +1,6 @@
 // The lists beside the picture, on the whole screen.
 import random
-import ./sitting { Sitting, chart_of, dialog_rows, page_down }
+import ./sitting { Sitting, chart_of, dialog_rows, list_rows, page_down, picture_columns }
 
 fn in_millimeters(more_bottoms: [Int]) -> Sitting {
   file = """
@@ -99,27 +99,6 @@ fn posing(poses: [List<Edges>], is_left: Bool, size: (Int, Int), move: Str = "po
   file.add("sequence bow from guard\nplay bow\nsequence posing from guard\nplay {move}")
   (left, right) = if is_left { ("posing", "bow") } else { ("bow", "posing") }
   Sitting(chart_of(file, left, right, distance), size)
-}
-
-// Returns the picture's first column, and the one after its last.
-fn picture_columns(screen: [Text]) -> (Int, Int) {
-  floor = screen.first_where(line => line.contains("▔")) else panic("no floor")
-  marks = floor.char_list()
-  first = marks.find_where(mark => mark is '▔' | '▶' | '◀') else panic("no floor")
-  (first, first + marks.count(mark => mark is '▔' | '▶' | '◀'))
-}
-
-// The timeline and the lines below it take the last twelve rows.
-fn list_rows(screen: [Text], is_left: Bool) -> List<Text> {
-  (first, end) = picture_columns(screen)
-  screen[1..screen.size - 12].filter_map(line => {
-    var part = ""
-    for at, mark in line.char_list() {
-      if is_left and at < first or not is_left and at >= end { part.push_char(mark) }
-    }
-
-    if part.is_blank() { none } else { "{part.trim()}" }
-  })
 }
 
 test "any eight rectangles of up to four digits are whole, and the picture keeps its place" {

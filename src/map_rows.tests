@@ -15,12 +15,13 @@ fn lines_of(bout: Bout, columns: Int, rows: Int) -> List<Text> {
   drawing(bout, columns, rows).text().lines().map(line => "{line.trim_end()}")
 }
 
-fn pokes() -> Bout {
+// The reply reaches 30 further, so there are distances at which only it can land.
+fn outreached() -> Bout {
   Bout { left: poke(60, repeats: 2), right: poke(90, is_exposed: false), distance: 80 }
 }
 
 test "each row has its label and its band, under a ruler of offsets" {
-  expect lines_of(pokes(), 41, 6).join("\n") == """
+  expect lines_of(outreached(), 41, 6).join("\n") == """
         distance offset
                      |-5  |0   |5   |10  |15
       100 and up ----------------------------
@@ -31,7 +32,7 @@ test "each row has its label and its band, under a ruler of offsets" {
 }
 
 test "with one column too few, offsets share" {
-  expect lines_of(pokes(), 40, 6).join("\n") == """
+  expect lines_of(outreached(), 40, 6).join("\n") == """
         distance offset (2 to a column)
                       |0
       100 and up ---------------
@@ -84,7 +85,7 @@ test "the rows are the model's at close quarters" {
 }
 
 test "the rows scroll to keep the selected one in sight, and leave no line empty" {
-  bout = pokes().at(each(0, 1, 70, 100))
+  bout = outreached().at(each(0, 1, 70, 100))
   room = each(1..=4)
   whole = lines_of(bout, 80, 6)[2..].join("\n")
   shown = lines_of(bout, 80, room + 2)[2..].join("\n")
@@ -93,7 +94,7 @@ test "the rows scroll to keep the selected one in sight, and leave no line empty
 
 test "a row's band has the chart's colors" {
   var chart = Frame.new((40, timeline.height))
-  timeline.draw(edit chart, App.new(pokes().at(50)))
+  timeline.draw(edit chart, App.new(outreached().at(50)))
   in_chart = cells_of(chart)[6].filter(cell => cell.mark != ' ')
-  expect cells_of(drawing(pokes(), 41, 6))[4][13..] == in_chart
+  expect cells_of(drawing(outreached(), 41, 6))[4][13..] == in_chart
 }

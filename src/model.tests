@@ -273,6 +273,11 @@ pub fn poke(reach: Int, is_exposed: Bool = true, repeats: Int = 1) -> Frozen<Seq
   Frozen.of(sequence)
 }
 
+// Two pokes, which strike on frames 3, 4, 12 and 13, against one from a guard.
+pub fn pokes() -> Bout {
+  Bout { left: poke(60, repeats: 2), right: poke(60, is_exposed: false), distance: 50 }
+}
+
 // Six frames that can't be hit, from a stance that can.
 pub fn dodge() -> Frozen<Sequence> {
   var sequence = Sequence.new("dodge", Stance { name: "ready", vulnerable: [body] })

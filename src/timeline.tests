@@ -1,11 +1,7 @@
 import ./axis { Zoom }
 import ./bout { Bout }
 import ./cells { cells_of }
-import ./model { Fighter, Gap, Small, band_letter, bout_of, dodge, play_out, poke }
-
-fn pokes() -> App {
-  App.new(Bout { left: poke(60, repeats: 2), right: poke(60, is_exposed: false), distance: 50 })
-}
+import ./model { Fighter, Gap, Small, band_letter, bout_of, dodge, play_out, poke, pokes }
 
 fn drawn(app: App, columns: Int) -> Frame {
   var canvas = Frame.new((columns, height))
@@ -18,7 +14,7 @@ fn rows(app: App, columns: Int) -> List<Text> {
 }
 
 test "the rulers and the band line up" {
-  var app = pokes()
+  var app = App.new(pokes())
   app.next_opening()
   expect rows(app, 40).join("\n") == """
                       ▼ frame 8: right lands
@@ -33,14 +29,14 @@ test "the rulers and the band line up" {
 }
 
 test "zoomed out, a column shows any strike or opening that's in it" {
-  chart = rows(pokes(), 11)
+  chart = rows(App.new(pokes()), 11)
   expect chart[left_ruler_row] == "···██░█░···" and chart[band_row] == "rrRTRRRr"
   expect chart[left_names_row].is_empty()
-  expect rows(pokes(), 36)[offset_row] == " offset -3 ▲ (2 to a column)"
+  expect rows(App.new(pokes()), 36)[offset_row] == " offset -3 ▲ (2 to a column)"
 }
 
 test "zoomed in, the chart scrolls with the offset" {
-  var app = pokes()
+  var app = App.new(pokes())
   app.zoom_in(40)
   app.zoom_in(40)
   app.slide(17)
@@ -208,7 +204,7 @@ test "on 80 columns or more, both captions are whole wherever their arrows are" 
 }
 
 test "zoomed in, going to an opening scrolls to its offset and not to the cursor" {
-  var app = pokes()
+  var app = App.new(pokes())
   for _ in 0..9 { app.zoom_in(12) }
   app.move_cursor(1)
   if each(true, false) { app.next_opening() } else { app.previous_opening() }
@@ -261,13 +257,13 @@ test "at every zoom, each move that has room is named where it starts" (
 }
 
 test "the cursor's column stands out on both rulers, and no other does" {
-  for column, cell in cells_of(drawn(pokes(), 40))[each(left_ruler_row, right_ruler_row)] {
+  for column, cell in cells_of(drawn(App.new(pokes()), 40))[each(left_ruler_row, right_ruler_row)] {
     expect (cell.style.background != :usual) == (column == 10)
   }
 }
 
 test "each fighter's ruler and moves are in their own color" {
-  cells = cells_of(drawn(pokes(), 40))
+  cells = cells_of(drawn(App.new(pokes()), 40))
   expect cells[each(left_names_row, left_ruler_row)][12].style.color == :cyan
   expect cells[each(right_names_row, right_ruler_row)][8].style.color == :magenta
   expect style_in_legend('L').background == :cyan
