@@ -6,8 +6,9 @@ import ./chart_model { Chart, Press, signed }
 import ./map_model { Mapped }
 import ./model { Fighter, Gap, SmallWindow, bout_of, brawler, close_quarters }
 import ./moves_file { sample }
-import ./sitting { Sitting, chart_of, dialog_rows, down, escape, page_down, page_up, up }
-import ./view { Screen }
+import ./sitting {
+  Sitting, bare_chart, chart_of, dialog_rows, down, escape, page_down, page_up, up,
+}
 
 fn sealed(window: Window = 1) -> Sitting {
   Sitting(chart_of(sample, "sealed-staff", "rising-palm", 100, window))
@@ -68,7 +69,7 @@ fn expect_lines(findings: [Text], screen: [Text], columns: Int) {
 
 fn compare_with_model(take chart: Chart, keys: [Press], size: (Int, Int)) {
   app = App.new(bout_of(chart.left, chart.right, chart.distance), chart.window)
-  var designer = Sitting(Screen { app, sequences: [] }, size)
+  var designer = Sitting(bare_chart(app), size)
   for key in keys { chart.press(key) }
   screen = designer.press(keys.map(key => key.bytes).join(""))
   findings: List<Text> = [chart.outcome_line(), chart.openings_line()]

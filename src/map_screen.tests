@@ -1,43 +1,22 @@
 // The map as a designer meets it, through the keys and the whole screen.
 import random
-import extra/term_ui as ui
 import ./app { App }
 import ./band { Window }
-import ./bout { Bout }
 import ./chart_model { Chart }
 import ./map_model { MapPress, Mapped }
 import ./model { Fighter, Gap, bout_of, brawler, close_quarters }
-import ./moves_file
-import ./view { Screen }
-
-const up = "\x1b[A"
-const page_up = "\x1b[5~"
-const page_down = "\x1b[6~"
-const down = "\x1b[B"
-const escape = "\x1b"
-const right = "\x1b[C"
-
-fn start(left: Str, reply: Str, distance: Int, file: Str = moves_file.sample) -> Screen {
-  sequences = moves_file.parse(file).sequences
-  bout = Bout {
-    left: sequences.first_where(each => each.name == left) else panic("no such sequence"),
-    right: sequences.first_where(each => each.name == reply) else panic("no such reply"),
-    distance,
-  }
-
-  Screen { app: App.new(bout), sequences }
+import ./moves_file { sample }
+import ./sitting {
+  Sitting, bare_chart, chart_of, dialog_words, down, escape, left, page_down, page_up, right, roomy,
+  shift_left, shift_right, shows, up,
 }
 
-fn flowing() -> Screen { start("flowing-staff", "jab", 150) }
+fn flowing(size: (Int, Int) = roomy) -> Sitting {
+  Sitting(chart_of(sample, "flowing-staff", "jab", 150), size)
+}
 
-fn sealed(distance: Int = 160) -> Screen { start("sealed-staff", "front-kick", distance) }
-
-// The lines on the screen. At the usual size here, there's room for every row.
-fn after(take screen: Screen, keys: Str, size: (Int, Int) = (120, 40)) -> List<Text> {
-  var session = ui.Session.new(size)
-  session.send_keys(keys, uses_alt: false)
-  frame = session.render((edit provider) => with ui.View = edit provider { view.show(edit screen) })
-  frame.text().lines().map(line => "{line.trim_end()}")
+fn sealed(distance: Int = 160, size: (Int, Int) = roomy) -> Sitting {
+  Sitting(chart_of(sample, "sealed-staff", "front-kick", distance), size)
 }
 
 data Shown { label: Text, band: Text, is_selected: Bool }
@@ -65,7 +44,7 @@ fn findings(lines: [Text]) -> List<Text> {
 }
 
 test "m maps flowing-staff against jab" {
-  lines = after(flowing(), "m")
+  lines = flowing().press("m")
   shown = rows(lines)
   expect shown.size == 23 and shown[22].label == "0 to 10" and shown[0].label == "235 and up"
   at = shown.find_where(row => row.is_selected) else panic("none is selected")
@@ -79,7 +58,7 @@ test "m maps flowing-staff against jab" {
 }
 
 test "m maps sealed-staff against front-kick" {
-  lines = after(sealed(), "m")
+  lines = sealed().press("m")
   expect rows(lines).size == 21 and selected(lines) == "160 to 174"
   expect findings(lines)[..2] == [
     "Open at 46 to 154, 175 to 209. Only trades at 155 to 174, 210 to 214.",
@@ -88,21 +67,21 @@ test "m maps sealed-staff against front-kick" {
 }
 
 test "findings that don't fit say how to read the rest" {
-  expect findings(after(sealed(), "m", (40, 24))).all(line => line.ends_with("… f: more"))
+  expect findings(sealed(size: (40, 24)).press("m")).all(line => line.ends_with("… f: more"))
 }
 
 test "the arrows move one row and the page keys ten, and they stop at the ends" {
-  all_labels = labels(after(flowing(), "m"))
-  expect selected(after(flowing(), "m{up}")) == "169"
-  expect selected(after(flowing(), "m{page_up.repeat(3)}{up}")) == "235 and up"
-  expect selected(after(flowing(), "m{page_down.repeat(3)}{down}")) == "0 to 10"
-  expect selected(after(flowing(), "m{page_up.repeat(3)}{page_down}")) == all_labels[10]
-  expect selected(after(flowing(), "m{page_down.repeat(3)}{page_up}{down}")) == all_labels[13]
+  all_labels = labels(flowing().press("m"))
+  expect selected(flowing().press("m{up}")) == "169"
+  expect selected(flowing().press("m{page_up.repeat(3)}{up}")) == "235 and up"
+  expect selected(flowing().press("m{page_down.repeat(3)}{down}")) == "0 to 10"
+  expect selected(flowing().press("m{page_up.repeat(3)}{page_down}")) == all_labels[10]
+  expect selected(flowing().press("m{page_down.repeat(3)}{page_up}{down}")) == all_labels[13]
 }
 
 test "at 80 by 24, the selected row is always in sight" {
-  for row, label in labels(after(flowing(), "m")) {
-    expect selected(after(flowing(), "m{page_up.repeat(3)}{down.repeat(row)}", (80, 24))) == label
+  for row, label in labels(flowing().press("m")) {
+    expect selected(flowing((80, 24)).press("m{page_up.repeat(3)}{down.repeat(row)}")) == label
   }
 }
 
@@ -111,43 +90,43 @@ fn is_chart_at(lines: [Text], distance: Int, outcome: Str) -> Bool {
 }
 
 test "w selects the nearest of the widest openings, and Esc leaves it" {
-  expect selected(after(flowing(), "mw")) == "36 to 45"
-  expect is_chart_at(after(flowing(), "mw{escape}"), 150, "Offset +20:")
+  expect selected(flowing().press("mw")) == "36 to 45"
+  expect is_chart_at(flowing().press("mw{escape}"), 150, "Offset +20:")
 }
 
 test "n selects the next farther row with an opening, and Enter charts its nearest distance" {
-  expect selected(after(sealed(), "mn")) == "175 to 184"
+  expect selected(sealed().press("mn")) == "175 to 184"
   expect is_chart_at(
-    after(sealed(), "mn\r"),
+    sealed().press("mn\r"),
     175,
     "Offset +21: an opening. Right lands first on frame 29, during overhead.",
   )
 }
 
 test "p passes over a row that has only trades" {
-  expect selected(after(sealed(), "m{down}")) == "155 to 159"
-  expect selected(after(sealed(), "mp")) == "61 to 154"
-  expect is_chart_at(after(sealed(), "mp\r"), 61, "Offset -8:")
+  expect selected(sealed().press("m{down}")) == "155 to 159"
+  expect selected(sealed().press("mp")) == "61 to 154"
+  expect is_chart_at(sealed().press("mp\r"), 61, "Offset -8:")
 }
 
 test "n and p go around at the ends" {
-  expect selected(after(sealed(207), "mn")) == "46 to 50"
-  expect after(sealed(207), "mnp") == after(sealed(207), "m")
+  expect selected(sealed(207).press("mn")) == "46 to 50"
+  expect sealed(207).press("mnp") == sealed(207).press("m")
 }
 
 test "Enter keeps a distance that the row holds, and the zoom, but goes to the first opening" {
-  expect is_chart_at(after(sealed(150), "m\r"), 150, "Offset -8:")
-  expect after(sealed(150), "++D{right}m{up}{down}\r") == after(sealed(150), "++")
+  expect is_chart_at(sealed(150).press("m\r"), 150, "Offset -8:")
+  expect sealed(150).press("++D{right}m{up}{down}\r") == sealed(150).press("++")
 }
 
 test "Esc or m returns to the chart as it was" {
   before = each("", "++Dd{right}{down}")
-  expect after(flowing(), "{before}mwn{up}{each(escape, "m")}") == after(flowing(), before)
+  expect flowing().press("{before}mwn{up}{each(escape, "m")}") == flowing().press(before)
 }
 
 test "a change of fighters selects the chart's distance again, and a canceled list doesn't" {
-  expect selected(after(flowing(), "mw{each("s", "1\r", "2\r")}")) == "150 to 168"
-  expect after(flowing(), "mw2{down}{escape}") == after(flowing(), "mw")
+  expect selected(flowing().press("mw{each("s", "1\r", "2\r")}")) == "150 to 168"
+  expect flowing().press("mw2{down}{escape}") == flowing().press("mw")
 }
 
 fn compare_with_model(
@@ -157,18 +136,22 @@ fn compare_with_model(
   keys: [MapPress],
   window: Window = 1,
 ) {
-  screen = Screen { app: App.new(bout_of(one, other, gap), window), sequences: [] }
+  screen = bare_chart(App.new(bout_of(one, other, gap), window))
   var expected = Mapped.new(Chart.new(one, other, gap, window)), typed = "m"
   for key in keys {
     typed.add(key.bytes)
     expected.press(key)
-    lines = after(screen, typed, (160, 24))
+    lines = Sitting(screen, (160, 24)).press(typed)
     expect selected(lines) == expected.rows[expected.selected].label()
     expect findings(lines) == expected.findings()
   }
 
   for (key, chart) in [("\r", expected.entered()), ("m", expected.chart)] {
-    expect is_chart_at(after(screen, typed + key), chart.distance, chart.outcome_line())
+    expect is_chart_at(
+      Sitting(screen, roomy).press(typed + key),
+      chart.distance,
+      chart.outcome_line(),
+    )
   }
 }
 
@@ -196,33 +179,28 @@ test "with a window, a session in the map follows the model" {
 }
 
 test "the chart's other keys do nothing in the map" {
-  key = each("a", "d", "A", "D", "+", "=", "-", "0", right, "\x1b[D", "\x1b[1;2C", "\x1b[1;2D")
-  expect after(flowing(), "+m{key}") == after(flowing(), "m")
-  expect after(flowing(), "+m{key}m") == after(flowing(), "+")
+  key = each("a", "d", "A", "D", "+", "=", "-", "0", right, left, shift_right, shift_left)
+  expect flowing().press("+m{key}") == flowing().press("m")
+  expect flowing().press("+m{key}m") == flowing().press("+")
 }
 
 test "s swaps the fighters in the map, and in the chart behind it" {
-  lines = after(flowing(), "ms")
-  expect labels(lines) == labels(after(flowing(), "m")) and selected(lines) == "150 to 168"
+  lines = flowing().press("ms")
+  expect labels(lines) == labels(flowing().press("m")) and selected(lines) == "150 to 168"
   expect findings(lines)[..2]
     == ["Open at 26 to 234.", "Widest opening: 38 frames, -32 to +5, at distance 180."]
-  expect after(flowing(), "d{right}ms{escape}") == after(flowing(), "d{right}s")
+  expect flowing().press("d{right}ms{escape}") == flowing().press("d{right}s")
 }
 
 test "the map follows a fighter who is chosen from a list" {
   choice = "{each("1", "2")}{down}{down}\r"
-  expect after(flowing(), "m{choice}") == after(flowing(), "{choice}m")
-  expect after(flowing(), "dm{choice}m") == after(flowing(), choice)
-}
-
-// Returns a dialog's lines, with one space between words.
-fn dialog(lines: [Text]) -> List<Text> {
-  lines.filter_map(line => (try line.split_text("│").get(1)).words().list().join(" "))
+  expect flowing().press("m{choice}") == flowing().press("{choice}m")
+  expect flowing().press("dm{choice}m") == flowing().press(choice)
 }
 
 test "a list opened from the map covers every distance" {
-  sealed_and_jab = start("sealed-staff", "jab", 150)
-  expect dialog(after(sealed_and_jab, "m2", (80, 24)))[..7] == [
+  sealed_and_jab = chart_of(sample, "sealed-staff", "jab", 150)
+  expect dialog_words(Sitting(sealed_and_jab, (80, 24)).press("m2"))[..7] == [
     "Sequence At any distance",
     "flowing-staff Open at 16 to 264",
     "jab Open at 11 to 119",
@@ -232,18 +210,18 @@ test "a list opened from the map covers every distance" {
     "unguarded-jab Open at 11 to 119",
   ]
 
-  chosen = after(sealed_and_jab, "m2{down.repeat(3)}\r")
+  chosen = Sitting(sealed_and_jab, roomy).press("m2{down.repeat(3)}\r")
   expect chosen[0].contains("Right: rising-palm") and rows(chosen).size == 26
-  expect dialog(after(sealed_and_jab, "mm2"))[0] == "Sequence At this distance"
+  expect dialog_words(Sitting(sealed_and_jab, roomy).press("mm2"))[0] == "Sequence At this distance"
 }
 
 test "the help mentions the map, and Esc closes it without leaving the map" {
-  expect after(flowing(), "m?", (80, 24)).any(line => line.contains("m      Map the openings"))
-  expect after(flowing(), "m?{escape}") == after(flowing(), "m")
+  expect shows(flowing((80, 24)).press("m?"), "m      Map the openings")
+  expect flowing().press("m?{escape}") == flowing().press("m")
 }
 
 test "the map is drawn at any size" (columns: u8, lines: u8) {
-  _ = after(sealed(), "m2", (Int(columns), Int(lines)))
+  _ = sealed(size: (Int(columns), Int(lines))).press("m2")
 }
 
 // Multiplies every rectangle's numbers, every step and the distance by a million.
@@ -258,9 +236,9 @@ fn in_tiny_units(line: Str) -> Text {
 }
 
 test "lengths a million times larger give the same rows, to the unit" {
-  file = moves_file.sample.lines().map(line => in_tiny_units(line)).join("\n")
-  lines = after(start("sealed-staff", "front-kick", 150_000_000, file), "m")
-  expect rows(lines).map(row => row.band) == rows(after(sealed(), "m")).map(row => row.band)
+  file = sample.lines().map(line => in_tiny_units(line)).join("\n")
+  lines = Sitting(chart_of(file, "sealed-staff", "front-kick", 150_000_000), roomy).press("m")
+  expect rows(lines).map(row => row.band) == rows(sealed().press("m")).map(row => row.band)
   expect rows(lines).size == 21
   expect findings(lines)[0]
     == "Open at 45000001 to 154999999, 175000000 to 209999999. "
@@ -288,33 +266,32 @@ const one_unit = """
     play bow
   """
 
-fn wall_against(reply: Str) -> Screen { start("wall", reply, 100, one_unit) }
+fn wall_against(reply: Str) -> Sitting { Sitting(chart_of(one_unit, "wall", reply, 100), roomy) }
 
 test "an opening that's one unit wide has its own row" {
-  lines = after(wall_against("poke"), "m")
+  lines = wall_against("poke").press("m")
   expect rows(lines).map(row => "{row.label} {row.band}")
     == ["61 and up -------", "60 -RRRRR-", "0 to 59 -TTTTT-"]
   expect findings(lines)[..2] == [
     "Open at 60. Only trades at 0 to 59.",
     "Widest opening: 5 frames, -2 to +2, at distance 60.",
   ]
-  expect findings(after(wall_against("poke"), "ms"))
+  expect findings(wall_against("poke").press("ms"))
     == ["No opening at any distance. Only trades at 0 to 59.", "No opening at this distance."]
 }
 
 test "a list gives a sequence's trades only if it has no opening" {
-  expect dialog(after(wall_against("poke"), "m2"))[1..4]
+  expect dialog_words(wall_against("poke").press("m2"))[1..4]
     == ["wall Only trades at 0 to 59", "poke Open at 60", "bow No opening"]
 }
 
 test "with no opening, n, p and w do nothing" {
   keys = "ms{each("", down, page_down)}"
-  expect after(wall_against("poke"), keys + each("n", "p", "w"))
-    == after(wall_against("poke"), keys)
+  expect wall_against("poke").press(keys + each("n", "p", "w")) == wall_against("poke").press(keys)
 }
 
 test "fighters who never meet have one row" {
-  lines = after(wall_against("bow"), "m")
+  lines = wall_against("bow").press("m")
   expect rows(lines) == [Shown { label: "0 and up", band: "-------", is_selected: true }]
   expect findings(lines) == ["No opening at any distance.", "No opening at this distance."]
 }

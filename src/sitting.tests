@@ -17,6 +17,9 @@ pub const page_up = "\x1b[5~"
 pub const page_down = "\x1b[6~"
 pub const escape = "\x1b"
 
+// This size cuts none of the sample's findings, and holds all of its map.
+pub const roomy = (120, 40)
+
 pub type Sitting { pub readonly screen: Screen, session: ui.Session }
 
 pub fn Sitting.new(screen: Screen, size: (Int, Int) = (80, 24)) -> Sitting {
@@ -66,6 +69,11 @@ pub fn dialog_rows(lines: [Text]) -> List<Text> {
     if parts.size < 3 { return none }
     "{parts[1].trim_end().trim_suffix("┃").trim()}"
   })
+}
+
+// Returns a dialog's rows with one space between words, however its columns are padded.
+pub fn dialog_words(lines: [Text]) -> List<Text> {
+  dialog_rows(lines).map(row => row.words().list().join(" "))
 }
 
 // Returns the picture's first column, and the one after its last.
