@@ -4,28 +4,27 @@ import ./app { App }
 import ./map_model { list_entry, strips }
 import ./model { Fighter, Gap, brawler, close_quarters, counts, dodge, poke }
 import ./moves_file
-import ./sitting { Sitting, chart_of, dialog_rows }
+import ./sitting { Sitting, chart_of, dialog_rows, dialog_words, down, up }
 import ./view { Screen }
 
-const up = "\x1b[A"
-const down = "\x1b[B"
-
-// Returns the dialog's lines, with no border and one space between words.
-fn lines_of(take picker: Picker, keys: Str = "", width: Int = 80) -> List<Text> {
-  var session = ui.Session.new((width, 24))
-  session.send_keys(keys)
-  screen = session.render((edit provider) => with ui.View = edit provider { _ = picker.show() })
-  screen.text().lines().map(line => line.replace("│", " ").words().list().join(" "))
+fn choosing(
+  current: Bout,
+  sequences: List<Frozen<Sequence>>,
+  window: Window = 1,
+  width: Int = 80,
+) -> Sitting {
+  Sitting(Screen { app: App.new(current, window), sequences }, (width, 24))
 }
 
-fn answer_after(take picker: Picker, keys: Str) -> Answer {
-  var session = ui.Session.new((80, 24)), answer = Answer.undecided
-  session.send_keys(keys)
-  _ = session.render((edit provider) => with ui.View = edit provider {
-    if answer is :undecided { answer = picker.show() }
-  })
+table list_key(side: Side) -> Str {
+  :left  => "1"
+  :right => "2"
+}
 
-  answer
+// Returns the bout that's charted after these keys, which have to close the list.
+fn bout_after(take designer: Sitting, keys: Str) -> Bout {
+  expect dialog_rows(designer.press(keys)).is_empty()
+  designer.screen.app.bout()
 }
 
 fn compare_with_model(left: Fighter, right: Fighter, spare: Fighter, gap: Int, window: Window = 1) {
@@ -33,13 +32,13 @@ fn compare_with_model(left: Fighter, right: Fighter, spare: Fighter, gap: Int, w
   sequences = List.filled_by(fighters.size, row => fighters[row].sequence("row-{row}"))
   current = Bout { left: sequences[0], right: sequences[1], distance: gap }
   for side in Side.all {
-    opened = Picker.new(side, current, sequences, window: window)
-    lines = lines_of(opened)
+    var designer = choosing(current, sequences, window)
+    lines = dialog_words(designer.press(list_key(side)))
     for row, fighter in fighters {
       (on_left, on_right) = if side is :left { (fighter, right) } else { (left, fighter) }
       expect lines.has("row-{row} {counts(on_left, on_right, gap, window)}")
 
-      :chosen(bout) = answer_after(opened, "{up}{down.repeat(row)}\r") else panic("Enter chooses")
+      bout = bout_after(designer, "{up}{down.repeat(row)}\r")
       expect bout.left == sequences[if side is :left { row } else { 0 }]
       expect bout.right == sequences[if side is :right { row } else { 1 }]
       expect bout.distance == gap
@@ -69,8 +68,8 @@ test "with a window, each row has the model's counts" {
 
 test "it opens on the fighter who is on that side" {
   current = Bout { left: poke(60), right: dodge(), distance: 50 }
-  opened = Picker.new(each(Side.all), current, [current.right, current.left])
-  expect answer_after(opened, "\r") == :chosen(current)
+  designer = choosing(current, [current.right, current.left])
+  expect bout_after(designer, "{list_key(each(Side.all))}\r") == current
 }
 
 test "long names that differ at the end can be told apart" {
@@ -78,7 +77,7 @@ test "long names that differ at the end can be told apart" {
   fighter = brawler(edit rng)
   sequences = [1, 2].map(n => fighter.sequence("monk_staff_flowing_combo_heavy_variant_0{n}"))
   current = Bout { left: sequences[0], right: sequences[1], distance: 100 }
-  expect lines_of(Picker.new(:left, current, sequences))
+  expect dialog_words(choosing(current, sequences).press("1"))
     .has("monk_staff_flowing_combo_heavy_variant_02 No opening")
 }
 
@@ -89,16 +88,16 @@ test "every row can be chosen, and shows its counts and any name that there's ro
   fighters = List.filled_by(20, _ => brawler(edit rng))
   sequences = List.filled_by(fighters.size, row => fighters[row].sequence("{stem}{row}"))
   current = Bout { left: sequences[0], right: sequences[0], distance: close_quarters }
-  opened = Picker.new(:right, current, sequences)
+  var designer = choosing(current, sequences, width: width)
 
   // The counts and the dialog's border take up to 33 columns.
   has_room = tui.display_width("{stem}19") + 33 <= width
   for row, fighter in fighters {
     findings = counts(fighters[0], fighter, close_quarters)
     expected: Text = if has_room { "{stem}{row} {findings}" } else { "… {findings}" }
-    expect lines_of(opened, down.repeat(row), width).any(line => line.contains(expected))
-    expect answer_after(opened, "{down.repeat(row)}\r")
-      == :chosen(Bout { ..current, right: sequences[row] })
+    lines = dialog_words(designer.press(if row == 0 { "2" } else { down }))
+    expect lines.any(line => line.contains(expected))
+    expect bout_after(designer, "\r") == Bout { ..current, right: sequences[row] }
   }
 }
 
@@ -108,7 +107,7 @@ test "at any distance, each row has the model's findings for its own side" {
   sequences = List.filled_by(fighters.size, row => fighters[row].sequence("row-{row}"))
   current = Bout { left: sequences[0], right: sequences[1], distance: close_quarters }
   side = each(Side.all)
-  lines = lines_of(Picker.new(side, current, sequences, :any_distance))
+  lines = dialog_words(choosing(current, sequences).press("m{list_key(side)}"))
   for row, fighter in fighters {
     rows = if side is :left { strips(fighter, fighters[1]) } else { strips(fighters[0], fighter) }
     expect lines.has("row-{row} {list_entry(rows)}")
@@ -132,7 +131,7 @@ test "a long list of distances is cut short, and leaves room for the names" {
     """)
 
   current = Bout { left: library.sequences[0], right: library.sequences[0], distance: 0 }
-  lines = lines_of(Picker.new(:right, current, library.sequences, :any_distance))
+  lines = dialog_words(choosing(current, library.sequences).press("m2"))
   expect lines.any(line => line.starts_with("{name} Open at 1001, 2001, ") and line.ends_with("…"))
   expect lines.has("post No opening")
 }
@@ -164,8 +163,7 @@ test "the selected name is whole in its row, or else below the list" {
   sequences = List.filled_by(count, row => fighters[row].sequence(names[row]))
   short = fighters[0].sequence("s")
   current = Bout { left: short, right: short, distance: close_quarters }
-  var designer =
-    Sitting(Screen { app: App.new(current), sequences: [short] + sequences }, (width, 24))
+  var designer = choosing(current, [short] + sequences, width: width)
   expect below_list(designer.press(if scope is :any_distance { "m2" } else { "2" })) == ""
   for name in names {
     screen = designer.press(down)
