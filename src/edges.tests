@@ -1,6 +1,7 @@
 // The lists beside the picture, on the whole screen.
 import random
-import ./sitting { Sitting, chart_of, dialog_rows, list_rows, page_down, picture_columns }
+import ./moves_file { sample }
+import ./sitting { Sitting, chart_of, dialog_rows, down, list_rows, page_down, picture_columns, up }
 
 fn in_millimeters(more_bottoms: [Int]) -> Sitting {
   file = """
@@ -51,6 +52,47 @@ test "f reaches all thirteen of each fighter's" {
   var designer = in_millimeters([100, 400, 700, 2000, 3000, 4000, 5000, 6000])
   seen = Set.of(dialog_rows(designer.press("f")) + dialog_rows(designer.press(page_down)))
   expect seen.count(row => row.contains(" x ")) == 26 and seen.has("░ x 1300..1700 y 6000..6300")
+}
+
+// Returns the screen from the lists' headings down, while both fighters wait in this stance.
+fn waiting_in(stance: Str, count: Int) -> List<Text> {
+  areas = List.filled_by(count, at => "vulnerable -20 {20 * at} 40 20\n").join("")
+  file = "stance {stance}\n{areas}move bow\nframes 1\nsequence bow from {stance}\nplay bow"
+  Sitting(chart_of(file, "bow", "bow", 100)).press(sitting.right)[first_row - 1..]
+}
+
+test "a long heading wraps while there's room, and is cut before any rectangle is left out" {
+  count = each(8, 9, 10)
+  rows = waiting_in("crouching-tiger-low-guard", count)
+  heading: List<Text> = if count == 8 {
+    ["crouching-tiger-low-", "guard (stance)"]
+  } else {
+    ["crouching-tig… (stance)"]
+  }
+
+  for at, row in heading { expect has_sides(rows[at], row, row) }
+  for at in 0..if count == 9 { 9 } else { 8 } {
+    y = "y {20 * at}..{20 * at + 20}"
+    expect has_sides(rows[heading.size + at], "░ x -20..20 {y}", "░ x 80..120 {y}")
+  }
+
+  expect has_sides(rows[9], "… f: more", "… f: more") == (count == 10)
+}
+
+test "a heading is cut by its width on the screen" {
+  heading = "蹴蹴蹴蹴蹴蹴… (stance)"
+  expect has_sides(waiting_in("蹴".repeat(12), 9)[0], heading, heading)
+}
+
+fn floor_width(screen: [Text]) -> Int {
+  (first, end) = picture_columns(screen)
+  end - first
+}
+
+test "the picture narrows as the distance adds digits to the lists, and widens again" {
+  var designer = Sitting(chart_of(sample, "flowing-staff", "jab", 994))
+  expect ["", up, down].map(key => floor_width(designer.press(key))) == [32, 30, 32]
+  expect floor_width(Sitting(chart_of(sample, "flowing-staff", "jab", 1019)).press("")) == 28
 }
 
 // A rectangle on the shared floor.

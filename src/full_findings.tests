@@ -138,6 +138,16 @@ test "nothing behind the box has changed once it's closed" {
   expect designer.press("f{each("{down}s", ignored)}{each(escape, "f", "q")}") == before
 }
 
+test "the box keeps its words through a resize, and so does the screen behind it" {
+  var designer = sealed()
+  before = designer.press("")
+  in_full = read_box(edit designer)
+  _ = designer.press("f")
+  expect box_text(designer.resize((40, 30))).words().list().join(" ") == in_full
+  _ = designer.resize((80, 24))
+  expect designer.press(escape) == before
+}
+
 test "the help names the key" {
   var designer = sealed()
   expect dialog_rows(designer.press("?")).any(row => row.starts_with("f      "))

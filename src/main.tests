@@ -45,6 +45,14 @@ test "Ctrl-C isn't a success" {
   expect main() == 130
 }
 
+test "Ctrl-C ends the program from any dialog, over the chart or the map" {
+  run_as_written()
+  (key, title) = each(("?", "Keys and marks"), ("1", "Left fighter"), ("f", "Findings"))
+  Stdin.after(1s, each("", "m") + key)
+  Stdin.after(2s, "\x03")
+  expect main() == 130 and Terminal.mode is :normal and last_screen().contains(title)
+}
+
 test "a q just before Ctrl-C still comes first" { expect quits_after("q\x03") }
 
 test "the program ends when its input does" {
@@ -159,6 +167,50 @@ test "a whole sequence can be commented out, and one can begin with a blank line
   expect run_with(["my.moves", "--left", "sealed-staff"], file) == 0
   expect last_screen().contains("Left: sealed-staff, 45 frames")
   expect last_screen().contains("No opening, 3 trades at this distance. Trade: +10, +20, +29.")
+}
+
+test "a file that's cut short may still be a valid file" {
+  last_line = "play thrust sweep"
+  expect run_with(["my.moves"], moves_file.sample.cut_text(last_line).0 + last_line) == 0
+  screen = last_screen()
+  expect screen.contains("Left: flowing-staff, 24 frames")
+  expect screen.contains("Right: flowing-staff, 24 frames")
+  expect screen.contains("Offset -6: an opening. Right lands first on frame 0, during thrust.")
+  expect screen.contains("1 opening, 1 trade at this distance. Open: -6 to -1. Trade: 0.")
+}
+
+const file_in_readme = """
+  distance 80                   # between the fighters' feet at the start (100 if left out)
+
+  stance ready                  # how a fighter waits before and after a sequence
+    vulnerable -20 0 40 170     # X Y WIDTH HEIGHT: X is forward from the feet, and Y is up
+  stance guard                  # nothing is vulnerable, so a reply can wait here for a gap
+
+  move jab
+    frames 5                    # the rectangles below last for five frames
+      vulnerable -20 0 45 170
+    frames 2 step 10            # step forward by 10, once, and stay there
+      vulnerable -20 0 50 170
+      strike 30 100 65 20
+    frames 5
+      vulnerable -20 0 45 170
+
+  sequence one-two from ready
+    play jab jab
+  sequence counter from guard
+    play jab
+  """
+
+test "the file in README.md is charted" {
+  expect run_with(["my.moves"], file_in_readme) == 0
+  screen = last_screen()
+  expect screen.contains("Left: one-two, 24 frames")
+    and screen.contains("Right: counter, 12 frames")
+  expect screen.contains(" distance 80 ")
+  expect screen.contains("Offset -5: an opening. Right lands first on frame 0, during jab.")
+  expect screen.contains(
+    "2 openings, 2 trades at this distance. Open: -5 to -1, +7 to +11. Trade: 0, +12."
+  )
 }
 
 test "a file in another encoding is refused with the line" {

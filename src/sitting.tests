@@ -59,6 +59,11 @@ pub fn Sitting.press_any(edit self, choice: u8) -> List<Text> {
   @press("")
 }
 
+pub fn Sitting.resize(edit self, size: (Int, Int)) -> List<Text> {
+  @session.resize(size)
+  @press("")
+}
+
 // A `\n` in the text stands for the end of a line.
 pub fn shows(lines: [Text], text: Str) -> Bool { lines.join("\n").contains(text) }
 

@@ -63,6 +63,19 @@ test "the distance changes the findings, and stops at 0" {
   expect shows(poking().press(page_down.repeat(7) + up), "distance 1 ")
 }
 
+test "fighters pass through each other, so standing close can look safe" {
+  var designer = sample()
+  close = designer.press(page_down.repeat(10))
+  expect close[0].contains(" distance 50 ")
+  expect close[21..23] == [
+    "Offset +20: nobody lands.",
+    "2 openings, 1 trade at this distance. Open: -5 to 0, +27 to +34. Trade: +1.",
+  ]
+
+  closer = designer.press(page_down.repeat(4))
+  expect closer[0].contains(" distance 10 ") and closer[22] == "No opening at this distance."
+}
+
 test "a swap mirrors the outcome, and a second one undoes it" {
   expect shows(poking().press("ns"), "Offset -5: left lands first on frame 3, during poke.")
   expect poking().press("nss") == poking().press("n")
@@ -161,6 +174,15 @@ test "a zoom that suited a long sequence doesn't shrink a short one" {
 test "the help opens and closes" {
   expect shows(sample().press("?"), "Swap the fighters")
   expect sample().press("?{escape}") == sample().press("")
+}
+
+test "no other dialog opens over the help or a list, and one Esc closes it" {
+  var designer = sample()
+  before = designer.press(each("", "m"))
+  (key, ignored) = each(("?", "f12ms"), ("2", "f?1ms"))
+  opened = designer.press(key)
+  expect opened != before and designer.press(ignored) == opened
+  expect designer.press(escape) == before
 }
 
 test "after any keys, what's called an opening is a first hit by the right" (choices: List<u8>) {
