@@ -1,12 +1,14 @@
-// Both fighters' rectangles on one frame. They're drawn, and listed, on the left fighter's floor: x
-// runs to the right from where that fighter starts.
+// The picture of both fighters' rectangles on one frame. They're on the left fighter's floor, where
+// x runs to the right from that fighter's start.
 import extra/tui { Frame, Style }
+import ./app { App }
 import ./bout { Bout, hit_areas, left_lands, right_lands }
 import ./geometry { Rect, any_covers }
 import ./palette { Side, hit_mark, hit_style, muted, strike_mark, vulnerable_mark }
 import ./sequence { Pose, Sequence, is_mirrored, pose_of }
 
-pub data Scene { left: Pose, right: Pose, hits: List<Rect> }
+// Each fighter's frame is counted from the start of their own sequence.
+pub data Scene { left_frame: Int, right_frame: Int, left: Pose, right: Pose, hits: List<Rect> }
 
 spec fn strikes_at(attack: Pose, target: Pose, x: Int, y: Int) -> Bool {
   any_covers(attack.strikes, x, y) and any_covers(target.vulnerable, x, y)
@@ -16,6 +18,7 @@ pub fn Scene.new(bout: Bout, offset: Int, frame: Int) -> Scene {
   claim result.hits.is_empty()
     == (not left_lands(bout, offset, frame) and not right_lands(bout, offset, frame))
 
+  claim result.left_frame == frame and result.right_frame == frame - offset
   claim result.left == pose_of(bout.left, frame)
   claim is_mirrored(result.right, pose_of(bout.right, frame - offset), bout.distance)
 
@@ -26,15 +29,20 @@ pub fn Scene.new(bout: Bout, offset: Int, frame: Int) -> Scene {
         or strikes_at(result.right, result.left, x, y))
   }
 
+  right_frame = frame - offset
   left = bout.left.pose_on(frame)
-  right = bout.right.pose_on(frame - offset)
+  right = bout.right.pose_on(right_frame)
   right_hits = hit_areas(right, left, bout.distance).map(area => area.mirrored(bout.distance))
   Scene {
+    left_frame: frame,
+    right_frame,
     left,
     right: right.mirrored(bout.distance),
     hits: hit_areas(left, right, bout.distance) + right_hits,
   }
 }
+
+pub fn Scene.at_cursor(app: App) -> Scene { Scene.new(app.bout(), app.offset, app.cursor()) }
 
 // All the room that a sequence takes, so that the picture keeps its scale from frame to frame.
 fn reach(sequence: Sequence) -> Rect {
@@ -117,57 +125,4 @@ pub fn draw(edit canvas: Frame, bout: Bout, scene: Scene) {
   canvas.put(camera.cells(feet(scene.left)).left, floor_row, "▶", Style { color: Side.left.color })
   right_feet = camera.cells(feet(scene.right)).right - 1
   canvas.put(right_feet, floor_row, "◀", Style { color: Side.right.color })
-}
-
-// Says what a fighter is doing on their own `frame`, and gives the exact edges of their areas.
-pub fn describe(sequence: Sequence, frame: Int, pose: Pose) -> List<Text> {
-  var lines: List<Text> = match sequence.move_on(frame) {
-    some(move) => ["{move.name} {frame - move.start + 1}/{move.end - move.start}"]
-    none => ["{sequence.stance.name} (stance)"]
-  }
-
-  for area in pose.strikes { lines.push("{strike_mark} {edges(area)}") }
-  for area in pose.vulnerable { lines.push("{vulnerable_mark} {edges(area)}") }
-  if pose.vulnerable.is_empty() { lines.push("can't be hit") }
-  lines
-}
-
-fn edges(area: Rect) -> Text { "x {area.left}..{area.right} y {area.bottom}..{area.top}" }
-
-// Returns the width of the longest line that `describe` gives any rectangle, on any frame.
-pub fn longest_line(bout: Bout) -> Int {
-  max(
-    most_of(bout.left, area => line_width(area)),
-    most_of(bout.right, area => line_width(area.mirrored(bout.distance))),
-  )
-}
-
-fn most_of(sequence: Sequence, measure: fn(Rect) -> Int) -> Int {
-  var most = 0
-  for area in sequence.before.vulnerable + sequence.after.vulnerable {
-    most = max(most, measure(area))
-  }
-
-  for phase in sequence.phases {
-    for area in phase.pose.vulnerable { most = max(most, measure(area)) }
-    for area in phase.pose.strikes { most = max(most, measure(area)) }
-  }
-
-  most
-}
-
-// This runs on every rectangle of a bout after each key, so it doesn't write the line out.
-fn line_width(area: Rect) -> Int {
-  "_ x .. y ..".size
-    + [area.left, area.right, area.bottom, area.top].sum(edge => number_width(edge))
-}
-
-fn number_width(number: Int) -> Int {
-  var width = if number < 0 { 2 } else { 1 }, rest = number / 10
-  while rest != 0 {
-    width += 1
-    rest /= 10
-  }
-
-  width
 }

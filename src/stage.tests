@@ -54,19 +54,6 @@ test "a miss by one unit isn't marked, though the areas share a cell" {
   expect picture(Bout { left: poke(60), right: poke(60), distance: 69 }, 0, 3).contains("X")
 }
 
-test "the lists give each area's edges on the same floor" {
-  bout = Bout { left: poke(60, is_exposed: false), right: poke(60), distance: 100 }
-  scene = Scene.new(bout, -5, -1)
-  expect describe(bout.left, -1, scene.left) == ["ready (stance)", "can't be hit"]
-  expect describe(bout.right, 4, scene.right)
-    == ["poke 5/9", "█ x 40..90 y 70..80", "░ x 90..110 y 0..100"]
-}
-
-test "a rectangle's line is as wide as it's measured to be" (area: Rect) {
-  lines = describe(poke(60), 0, Pose { vulnerable: [area] })
-  expect line_width(area) == lines[1].char_count()
-}
-
 test "the first mark is on the model's first hit" (left: Fighter, right: Fighter, gap: Gap) {
   bout = bout_of(left, right, gap)
   for offset in [-2, 0, 3] {

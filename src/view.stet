@@ -2,7 +2,7 @@
 import extra/term_ui as ui
 import extra/tui { Run, Style }
 import ./app { App }
-import ./area_list
+import ./area_list { AreaList }
 import ./band { Window }
 import ./bout { Bout }
 import ./findings
@@ -127,14 +127,14 @@ fn Screen.show_findings(edit self) {
 }
 
 fn chart_findings(app: App) -> List<Text> {
-  bout = app.bout()
-  frame = app.cursor()
-  scene = Scene.new(bout, app.offset, frame)
+  scene = Scene.at_cursor(app)
   var lines: List<Text> = [report.outcome(app), report.openings(app.band, app.window)]
-  lines += ["", "{Side.left.title} fighter on frame {frame}:"]
-  lines += stage.describe(bout.left, frame, scene.left)
-  lines += ["", "{Side.right.title} fighter on frame {frame}:"]
-  lines + stage.describe(bout.right, frame - app.offset, scene.right)
+  for side in Side.all {
+    lines += ["", "{side.title} fighter on frame {app.cursor()}:"]
+    lines += AreaList.new(side, app.bout(), scene).lines()
+  }
+
+  lines
 }
 
 fn map_findings(survey: Survey, window: Window) -> List<Text> {
@@ -184,18 +184,12 @@ fn fighter_title(side: Side, sequence: Sequence, align: ui.Align) {
 
 fn fighters(app: App, columns: Int) {
   bout = app.bout()
-  frame = app.cursor()
-  scene = Scene.new(bout, app.offset, frame)
+  scene = Scene.at_cursor(app)
   list_width = area_list.width_for(bout, columns)
   ui.row(height: :fill, gap: 1, () => {
-    if list_width is some(width) {
-      area_list.show(:left, stage.describe(bout.left, frame, scene.left), width)
-    }
-
+    if list_width is some(width) { AreaList.new(:left, bout, scene).show(width) }
     ui.canvas((edit canvas) => stage.draw(edit canvas, bout, scene))
-    if list_width is some(width) {
-      area_list.show(:right, stage.describe(bout.right, frame - app.offset, scene.right), width)
-    }
+    if list_width is some(width) { AreaList.new(:right, bout, scene).show(width) }
   })
 }
 

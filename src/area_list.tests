@@ -1,7 +1,20 @@
-// The lists beside the picture, on the whole screen.
+// The fighters' lists: their words, and then how they fit on the whole screen.
 import random
+import ./model { poke }
 import ./moves_file { sample }
 import ./sitting { Sitting, chart_of, dialog_rows, down, list_rows, page_down, picture_columns, up }
+
+test "the lists give each area's edges on the same floor" {
+  bout = Bout { left: poke(60, is_exposed: false), right: poke(60), distance: 100 }
+  scene = Scene.new(bout, -5, -1)
+  expect AreaList.new(:left, bout, scene).lines() == ["ready (stance)", "can't be hit"]
+  expect AreaList.new(:right, bout, scene).lines()
+    == ["poke 5/9", "█ x 40..90 y 70..80", "░ x 90..110 y 0..100"]
+}
+
+test "a rectangle's line is as wide as it's measured to be" (area: Rect) {
+  expect entry_width(area) == entry_for(each(strike_mark, vulnerable_mark), area).char_count()
+}
 
 fn in_millimeters(more_bottoms: [Int]) -> Sitting {
   file = """
