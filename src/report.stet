@@ -1,10 +1,33 @@
 // The findings, in words.
 import ./app { App }
+import ./area_list { AreaList }
 import ./axis { Zoom }
 import ./band { Band, Stretch, Window, fits_window, has_only_tight_openings, is_opening }
 import ./distance_map { DistanceMap, is_ever_open }
 import ./geometry { Span, endless }
+import ./palette { Side }
 import ./sequence { Sequence }
+import ./stage { Scene }
+import ./survey { Survey }
+
+// All that the `f` box says about the chart.
+pub fn chart_findings(app: App) -> List<Text> {
+  scene = Scene.at_cursor(app)
+  var lines: List<Text> = [outcome(app), openings(app.band, app.window)]
+  for side in Side.all {
+    lines += ["", "{side.title} fighter on frame {app.cursor()}:"]
+    lines += AreaList.new(side, app.bout(), scene).lines()
+  }
+
+  lines
+}
+
+// The lines below the map, which are also what the `f` box says about it.
+pub fn map_findings(survey: Survey, window: Window) -> List<Text> {
+  var lines: List<Text> = [open_distances(survey.map)]
+  if widest_opening(survey.map) is some(line) { lines.push(line) }
+  lines + [openings(survey.map.band(survey.selected), window)]
+}
 
 pub fn signed(offset: Int) -> Text {
   if offset > 0 { "+{offset}" } else { "{offset}" }
@@ -111,7 +134,7 @@ pub fn span(distances: Span) -> Text {
 
 fn spans(found: [Span]) -> Text { found.map(distances => span(distances)).join(", ") }
 
-pub fn open_distances(map: DistanceMap) -> Text {
+fn open_distances(map: DistanceMap) -> Text {
   claim result.starts_with("No opening at any distance.") != is_ever_open(map.bout)
 
   open = map.distances(:open)
@@ -136,7 +159,7 @@ pub fn worst_distances(map: DistanceMap) -> Text {
   if trades.is_empty() { "No opening" } else { "Only trades at {spans(trades)}" }
 }
 
-pub fn widest_opening(map: DistanceMap) -> Text? {
+fn widest_opening(map: DistanceMap) -> Text? {
   widest = try map.widest_opening()
   frames = widest.offsets.width().with_noun("frame")
   distance = map.rows[widest.row].distances.nearest

@@ -118,29 +118,12 @@ fn Screen.show_help(edit self) {
 
 fn Screen.show_findings(edit self) {
   lines = if @survey is some(survey) {
-    map_findings(survey, @app.window)
+    report.map_findings(survey, @app.window)
   } else {
-    chart_findings(@app)
+    report.chart_findings(@app)
   }
 
   if findings.show_box(lines) { @are_findings_open = false }
-}
-
-fn chart_findings(app: App) -> List<Text> {
-  scene = Scene.at_cursor(app)
-  var lines: List<Text> = [report.outcome(app), report.openings(app.band, app.window)]
-  for side in Side.all {
-    lines += ["", "{side.title} fighter on frame {app.cursor()}:"]
-    lines += AreaList.new(side, app.bout(), scene).lines()
-  }
-
-  lines
-}
-
-fn map_findings(survey: Survey, window: Window) -> List<Text> {
-  var lines: List<Text> = [report.open_distances(survey.map)]
-  if report.widest_opening(survey.map) is some(line) { lines.push(line) }
-  lines + [report.openings(survey.map.band(survey.selected), window)]
 }
 
 fn chart(app: App, columns: Size) {
@@ -158,7 +141,7 @@ fn map(survey: Survey, window: Window, columns: Size) {
   header(survey.map.bout, "every distance")
   ui.canvas((edit canvas) => map_rows.draw(edit canvas, survey))
   ui.styled_text(timeline.legend(), wraps: false)
-  for index, line in map_findings(survey, window) {
+  for index, line in report.map_findings(survey, window) {
     findings.line(line, columns, Style { bold: index == 0 })
   }
 
