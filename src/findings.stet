@@ -1,4 +1,4 @@
-// The findings on the screen: a line each, and a box that has them in full.
+// The findings on the screen: a line each, or in full, in a list that scrolls.
 import extra/term_ui as ui
 import extra/tui { Run, Style }
 
@@ -14,20 +14,10 @@ pub fn wrap(text: Str, columns: Size) -> List<Text> {
   tui.wrap([Run { text }], columns).map(row => "{row.map(run => run.text).join("").trim_end()}")
 }
 
-// Returns true when the designer closes it.
-pub fn show_box(lines: [Text]) -> Bool {
-  var is_closed = false
-  ui.dialog("findings", "Findings (↑↓ scroll, Esc closes)", width: :fill, height: :fill, () => {
-    ui.with_size((columns, _) => {
-      // The last column is kept for the scrollbar.
-      rows = wrap(lines.join("\n"), max(columns - 1, 1))
-      ui.scroll_list("rows", rows.size, row => ui.label(rows[row]))
-    })
-
-    if ui.is_pressed(:escape) or ui.is_pressed(:char('f')) or ui.is_pressed(:char('q')) {
-      is_closed = true
-    }
+pub fn show_in_full(lines: [Text]) {
+  ui.with_size((columns, _) => {
+    // The last column is kept for the scrollbar.
+    rows = wrap(lines.join("\n"), max(columns - 1, 1))
+    ui.scroll_list("rows", rows.size, row => ui.label(rows[row]))
   })
-
-  is_closed
 }

@@ -21,8 +21,6 @@ type Choice { name: Text, bout: Bout, scope: Scope, window: Window, findings: Te
 
 pub type Picker { side: Side, scope: Scope, choices: List<Choice>, selected: Size }
 
-pub type Answer = undecided | canceled | chosen(Bout)
-
 const min_width = 60
 
 // The gap between the columns and the scrollbar, and then those with the border and the padding.
@@ -95,21 +93,22 @@ fn Picker.widths(self) -> (Int, Int) {
 
 // Fits every name, since two may differ only at the end. A narrower screen cuts long lists of
 // distances short, and then the names.
-pub fn Picker.show(edit self) -> Answer {
+pub fn Picker.width(self) -> Size {
   (names, findings) = @widths()
-  width = max(min_width, names + findings + trim_width)
-  var answer = Answer.undecided
-  ui.dialog("picker", "{@side.title} fighter", width: :fixed(width), () => {
-    ui.with_size(height: :fit, (columns, _) => {
-      @show_choices(max(columns - names - table_trim_width, min_findings_width))
-    })
+  max(min_width, names + findings + trim_width)
+}
 
-    ui.label("↑↓ select  Enter choose  Esc cancel", style: muted)
-    if ui.is_pressed(:enter) { answer = :chosen(@choices[@selected].bout) }
-    if ui.is_pressed(:escape) or ui.is_pressed(:char('q')) { answer = :canceled }
+pub fn Picker.title(self) -> Text { "{@side.title} fighter" }
+
+// Returns the bout to chart, once the designer has chosen one.
+pub fn Picker.show(edit self) -> Bout? {
+  (names, _) = @widths()
+  ui.with_size(height: :fit, (columns, _) => {
+    @show_choices(max(columns - names - table_trim_width, min_findings_width))
   })
 
-  answer
+  ui.label("↑↓ select  Enter choose  Esc cancel", style: muted)
+  if ui.is_pressed(:enter) { @choices[@selected].bout } else { none }
 }
 
 fn Picker.show_choices(edit self, findings_width: Size) {

@@ -5,6 +5,7 @@ import ./app { App }
 import ./area_list { AreaList }
 import ./band { Window }
 import ./bout { Bout }
+import ./dialog { Dialog }
 import ./findings
 import ./map_rows
 import ./palette { Side, muted, verdict_color }
@@ -21,34 +22,12 @@ const long_step = 10
 const key_hints = "←→ cursor  a d slide  ↑↓ distance  + - zoom  1 2 fighters  m map  ? more  q quit"
 const map_key_hints = "↑↓ select  n p openings  w widest  Enter chart it  Esc back  ? more  q quit"
 
-const help = """
-  ← →    Move the cursor a frame, or ten with Shift
-  Enter  Have the cursor follow the first hit
-  a d    Slide the right sequence a frame, or ten with A D
-  n p    Go to the next or previous opening
-  ↑ ↓    Change the distance by 1, or by 10 with PgUp PgDn
-  + - 0  Zoom in, out, or to the whole chart
-  1 2    Choose the left or right fighter's sequence
-  s      Swap the fighters
-  m      Map the openings at every distance, or go back.
-         There, ↑ ↓ PgUp PgDn n p select a row, w the one
-         with the widest opening, and Enter charts it
-  f      Read the findings and the rectangles in full
-
-  █ striking   ░ vulnerable   X a hit
-  ─ can't be hit   · waiting, and vulnerable
-  An opening is an offset at which the right fighter
-  lands first, alone, during the left sequence.
-  """
-
 pub data Screen {
   app: App,
   sequences: List<Frozen<Sequence>>,
   // While there's one, its map is shown in place of the chart.
   survey: Survey? = none,
-  picker: Picker? = none,
-  is_help_open: Bool = false,
-  are_findings_open: Bool = false,
+  dialog: Dialog? = none,
 }
 
 pub fn show(edit screen: Screen) {
@@ -67,12 +46,10 @@ pub fn show(edit screen: Screen) {
   if ui.is_pressed(:char('s')) { screen.swap() }
   if ui.is_pressed(:char('1')) { screen.open_picker(:left) }
   if ui.is_pressed(:char('2')) { screen.open_picker(:right) }
-  if ui.is_pressed(:char('?')) { screen.is_help_open = true }
-  if ui.is_pressed(:char('f')) { screen.are_findings_open = true }
+  if ui.is_pressed(:char('?')) { screen.dialog = :help }
+  if ui.is_pressed(:char('f')) { screen.open_findings() }
   if ui.is_pressed(:char('q')) { ui.quit() }
-  screen.show_picker()
-  if screen.is_help_open { screen.show_help() }
-  if screen.are_findings_open { screen.show_findings() }
+  screen.show_dialog()
 }
 
 fn Screen.swap(edit self) {
@@ -93,37 +70,28 @@ fn Screen.follow_fighters(edit self) {
 
 fn Screen.open_picker(edit self, side: Side) {
   scope: Scope = if @survey is none { :this_distance } else { :any_distance }
-  @picker = Picker.new(side, @app.bout(), @sequences, scope, @app.window)
+  @dialog = :picker(Picker.new(side, @app.bout(), @sequences, scope, @app.window))
 }
 
-fn Screen.show_picker(edit self) {
-  edit open = @picker else return
-  match open.show() {
-    :undecided => return
-    :canceled => {}
-    :chosen(bout) => @choose(bout)
-  }
-
-  @picker = none
-}
-
-fn Screen.show_help(edit self) {
-  ui.dialog("help", "Keys and marks (Esc closes)", width: :fixed(62), () => {
-    ui.text(help)
-    if ui.is_pressed(:escape) or ui.is_pressed(:char('?')) or ui.is_pressed(:char('q')) {
-      @is_help_open = false
-    }
-  })
-}
-
-fn Screen.show_findings(edit self) {
+fn Screen.open_findings(edit self) {
   lines = if @survey is some(survey) {
     report.map_findings(survey, @app.window)
   } else {
     report.chart_findings(@app)
   }
 
-  if findings.show_box(lines) { @are_findings_open = false }
+  @dialog = :findings(lines)
+}
+
+fn Screen.show_dialog(edit self) {
+  edit open = @dialog else return
+  match open.show() {
+    :undecided => return
+    :closed => {}
+    :chosen(bout) => @choose(bout)
+  }
+
+  @dialog = none
 }
 
 fn chart(app: App, columns: Size) {
