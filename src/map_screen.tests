@@ -224,6 +224,13 @@ test "the map is drawn at any size" (columns: u8, lines: u8) {
   _ = sealed(size: (Int(columns), Int(lines))).press("m2")
 }
 
+test "keys reach the chart and the map even on a screen with no room for either" {
+  keys = "dmw{each("", "\r", escape)}"
+  var designer = flowing(each((0, 0), (80, 0), (0, 24), (1, 1)))
+  _ = designer.press(keys)
+  expect designer.resize(roomy) == flowing().press(keys)
+}
+
 // Multiplies every rectangle's numbers, every step and the distance by a million.
 fn in_tiny_units(line: Str) -> Text {
   match line.words().list() {

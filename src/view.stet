@@ -31,24 +31,17 @@ pub data Screen {
 }
 
 pub fn show(edit screen: Screen) {
-  if screen.survey is some(survey) {
-    ui.with_size((columns, _) => map(survey, screen.app.window, columns))
-    screen.handle_map_keys()
-  } else {
-    ui.with_size((columns, _) => {
+  ui.with_size((columns, _) => {
+    if screen.survey is some(survey) {
+      map(survey, screen.app.window, columns)
+      screen.handle_map_keys()
+    } else {
       chart(screen.app, columns)
-      handle_keys(edit screen.app, columns)
-    })
+      screen.handle_chart_keys(columns)
+    }
+  })
 
-    if ui.is_pressed(:char('m')) { screen.survey = Survey.new(screen.app.bout()) }
-  }
-
-  if ui.is_pressed(:char('s')) { screen.swap() }
-  if ui.is_pressed(:char('1')) { screen.open_picker(:left) }
-  if ui.is_pressed(:char('2')) { screen.open_picker(:right) }
-  if ui.is_pressed(:char('?')) { screen.dialog = :help }
-  if ui.is_pressed(:char('f')) { screen.open_findings() }
-  if ui.is_pressed(:char('q')) { ui.quit() }
+  screen.handle_common_keys()
   screen.show_dialog()
 }
 
@@ -144,25 +137,26 @@ fn fighters(app: App, columns: Int) {
   })
 }
 
-fn handle_keys(edit app: App, columns: Int) {
-  if ui.is_pressed(:left) { app.move_cursor(-1) }
-  if ui.is_pressed(:right) { app.move_cursor(1) }
-  if ui.is_pressed(:left, mods: :shift) { app.move_cursor(-long_step) }
-  if ui.is_pressed(:right, mods: :shift) { app.move_cursor(long_step) }
-  if ui.is_pressed(:enter) { app.follow_first_hit() }
-  if ui.is_pressed(:char('a')) { app.slide(-1) }
-  if ui.is_pressed(:char('d')) { app.slide(1) }
-  if ui.is_pressed(:char('A')) { app.slide(-long_step) }
-  if ui.is_pressed(:char('D')) { app.slide(long_step) }
-  if ui.is_pressed(:char('n')) { app.next_opening() }
-  if ui.is_pressed(:char('p')) { app.previous_opening() }
-  if ui.is_pressed(:up) { app.widen(1) }
-  if ui.is_pressed(:down) { app.widen(-1) }
-  if ui.is_pressed(:page_up) { app.widen(long_step) }
-  if ui.is_pressed(:page_down) { app.widen(-long_step) }
-  if ui.is_pressed(:char('+')) or ui.is_pressed(:char('=')) { app.zoom_in(columns) }
-  if ui.is_pressed(:char('-')) { app.zoom_out(columns) }
-  if ui.is_pressed(:char('0')) { app.zoom_to_fit() }
+fn Screen.handle_chart_keys(edit self, columns: Int) {
+  if ui.is_pressed(:left) { @app.move_cursor(-1) }
+  if ui.is_pressed(:right) { @app.move_cursor(1) }
+  if ui.is_pressed(:left, mods: :shift) { @app.move_cursor(-long_step) }
+  if ui.is_pressed(:right, mods: :shift) { @app.move_cursor(long_step) }
+  if ui.is_pressed(:enter) { @app.follow_first_hit() }
+  if ui.is_pressed(:char('a')) { @app.slide(-1) }
+  if ui.is_pressed(:char('d')) { @app.slide(1) }
+  if ui.is_pressed(:char('A')) { @app.slide(-long_step) }
+  if ui.is_pressed(:char('D')) { @app.slide(long_step) }
+  if ui.is_pressed(:char('n')) { @app.next_opening() }
+  if ui.is_pressed(:char('p')) { @app.previous_opening() }
+  if ui.is_pressed(:up) { @app.widen(1) }
+  if ui.is_pressed(:down) { @app.widen(-1) }
+  if ui.is_pressed(:page_up) { @app.widen(long_step) }
+  if ui.is_pressed(:page_down) { @app.widen(-long_step) }
+  if ui.is_pressed(:char('+')) or ui.is_pressed(:char('=')) { @app.zoom_in(columns) }
+  if ui.is_pressed(:char('-')) { @app.zoom_out(columns) }
+  if ui.is_pressed(:char('0')) { @app.zoom_to_fit() }
+  if ui.is_pressed(:char('m')) { @survey = Survey.new(@app.bout()) }
 }
 
 fn Screen.handle_map_keys(edit self) {
@@ -180,4 +174,13 @@ fn Screen.handle_map_keys(edit self) {
   }
 
   if ui.is_pressed(:escape) or ui.is_pressed(:char('m')) { @survey = none }
+}
+
+fn Screen.handle_common_keys(edit self) {
+  if ui.is_pressed(:char('s')) { @swap() }
+  if ui.is_pressed(:char('1')) { @open_picker(:left) }
+  if ui.is_pressed(:char('2')) { @open_picker(:right) }
+  if ui.is_pressed(:char('?')) { @dialog = :help }
+  if ui.is_pressed(:char('f')) { @open_findings() }
+  if ui.is_pressed(:char('q')) { ui.quit() }
 }
