@@ -1,4 +1,4 @@
-// The dialog that chooses a fighter's sequence. It shows what each choice would leave open, so one
+// The list that chooses a fighter's sequence. It shows what each choice would leave open, so one
 // look compares every reply.
 import extra/term_ui as ui
 import extra/tui
@@ -19,16 +19,7 @@ type Choice { name: Text, bout: Bout, scope: Scope, window: Window, findings: Te
   // A row's findings are about the bout that choosing it starts.
   claim @findings == findings_for(@bout, @scope, @window)
 
-pub type Picker { side: Side, scope: Scope, choices: List<Choice>, selected: Size }
-
-const min_width = 60
-
-// The gap between the columns and the scrollbar, and then those with the border and the padding.
-const table_trim_width = 3
-const trim_width = table_trim_width + 4
-
-// Findings up to this wide, which include any counts, are never cut short to make room for names.
-const min_findings_width = 40
+pub type Picker { side: Side, scope: Scope, choices: List<Choice>, selected: Size, widths: Widths }
 
 fn findings_for(bout: Bout, scope: Scope, window: Window) -> Text {
   claim if scope is :this_distance {
@@ -51,8 +42,8 @@ pub fn Picker.new(
   side: Side,
   current: Bout,
   sequences: [Frozen<Sequence>],
-  scope: Scope = :this_distance,
-  window: Window = 1,
+  scope: Scope,
+  window: Window,
 ) -> Picker {
   // Each row puts its sequence on this side, and keeps the opponent and the distance.
   claim result.choices.size == sequences.size and result.scope == scope
@@ -77,47 +68,35 @@ pub fn Picker.new(
   current_name = if side is :left { current.left.name } else { current.right.name }
   selected = choices.find_where(choice => choice.name == current_name)
     else panic("both fighters come from the file")
-  Picker { side, scope, choices, selected }
-}
-
-// Returns the room that the longest name needs, and the longest findings.
-fn Picker.widths(self) -> (Int, Int) {
-  var names = 0, findings = @scope.title.size
-  for choice in @choices {
-    names = max(names, tui.display_width(choice.name))
-    findings = max(findings, choice.findings.size)
-  }
-
-  (names, findings)
-}
-
-// Fits every name, since two may differ only at the end. A narrower screen cuts long lists of
-// distances short, and then the names.
-pub fn Picker.width(self) -> Size {
-  (names, findings) = @widths()
-  max(min_width, names + findings + trim_width)
+  Picker { side, scope, selected, widths: Widths.new(scope, choices), choices }
 }
 
 pub fn Picker.title(self) -> Text { "{@side.title} fighter" }
 
+pub fn Picker.width(self) -> Size { @widths.for_dialog() }
+
 // Returns the bout to chart, once the designer has chosen one.
 pub fn Picker.show(edit self) -> Bout? {
-  (names, _) = @widths()
-  ui.with_size(height: :fit, (columns, _) => {
-    @show_choices(max(columns - names - table_trim_width, min_findings_width))
+  ui.with_size(height: :fit, (row_width, _) => {
+    name_room = @show_table(@widths.for_findings(row_width))
+
+    // Two names may differ only at the end, so the selected one is repeated if its row cuts it.
+    name = @choices[@selected].name
+    if name_room is some(room) and tui.display_width(name) > room { ui.text(name) }
   })
 
   ui.label("↑↓ select  Enter choose  Esc cancel", style: muted)
   if ui.is_pressed(:enter) { @choices[@selected].bout } else { none }
 }
 
-fn Picker.show_choices(edit self, findings_width: Size) {
+// Returns the room that was left for the names, or none if no row is in sight. That depends on the
+// findings shown so far and on whether there's a scrollbar, so only a cell can tell.
+fn Picker.show_table(edit self, max_findings_width: Size) -> Size? {
   columns = [
     ui.TableColumn { title: "Sequence" },
-    ui.TableColumn { title: @scope.title, width: :at_most(findings_width) },
+    ui.TableColumn { title: @scope.title, width: :at_most(max_findings_width) },
   ]
 
-  // The names get the room that the findings in sight and any scrollbar leave, so a cell is asked.
   var name_room: Size? = none
   @selected = ui.table_list(
     "choices",
@@ -135,6 +114,40 @@ fn Picker.show_choices(edit self, findings_width: Size) {
     },
   )
 
-  name = @choices[@selected].name
-  if name_room is some(room) and tui.display_width(name) > room { ui.text(name) }
+  name_room
+}
+
+// The widths of the longest name and the longest findings, which decide how a row is shared:
+//
+//   │ sealed-staff  No opening, 3 trades┃ │
+//
+// The dialog asks for room to show both whole. On a screen that's too narrow for that, the findings
+// are cut first, down to `min_findings_width`. The names get the rest, and so are cut after that.
+type Widths { names: Size, findings: Size }
+
+const gap_width = 2
+const scrollbar_width = 1
+const sides_width = 4  // A border and a space, at each end.
+const min_dialog_width = 60
+
+// This holds any counts, so only a list of distances is ever cut.
+const min_findings_width = 40
+
+fn Widths.new(scope: Scope, choices: [Choice]) -> Widths {
+  var names = 0, findings = scope.title.size
+  for choice in choices {
+    names = max(names, tui.display_width(choice.name))
+    findings = max(findings, choice.findings.size)
+  }
+
+  Widths { names, findings }
+}
+
+fn Widths.for_dialog(self) -> Size {
+  max(@names + gap_width + @findings + scrollbar_width + sides_width, min_dialog_width)
+}
+
+// Returns the most that the findings may take of a row between the dialog's sides.
+fn Widths.for_findings(self, row_width: Size) -> Size {
+  max(row_width - @names - gap_width - scrollbar_width, min_findings_width)
 }
