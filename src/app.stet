@@ -28,7 +28,7 @@ spec fn is_at_first_opening(app: App) -> Bool {
 }
 
 // Starts at the first wide opening, if there is one.
-pub fn App.new(bout: Bout, window: Window = 1) -> App {
+pub fn App.new(bout: Bout, window: Window) -> App {
   claim identical(result.band.bout, bout) and is_at_first_opening(result)
   claim result.window == window
 

@@ -94,7 +94,7 @@ test "the rows scroll to keep the selected one in sight, and leave no line empty
 
 test "a row's band has the chart's colors" {
   var chart = Frame.new((40, timeline.height))
-  timeline.draw(edit chart, App.new(outreached().at(50)))
+  timeline.draw(edit chart, App.new(outreached().at(50), window: 1))
   in_chart = cells_of(chart)[6].filter(cell => cell.mark != ' ')
   expect cells_of(drawing(outreached(), 41, 6))[4][13..] == in_chart
 }

@@ -14,7 +14,7 @@ fn rows(app: App, columns: Int) -> List<Text> {
 }
 
 test "the rulers and the band line up" {
-  var app = App.new(pokes())
+  var app = App.new(pokes(), window: 1)
   app.next_opening()
   expect rows(app, 40).join("\n") == """
                       ▼ frame 8: right lands
@@ -29,14 +29,14 @@ test "the rulers and the band line up" {
 }
 
 test "zoomed out, a column shows any strike or opening that's in it" {
-  chart = rows(App.new(pokes()), 11)
+  chart = rows(App.new(pokes(), window: 1), 11)
   expect chart[left_ruler_row] == "···██░█░···" and chart[band_row] == "rrRTRRRr"
   expect chart[left_names_row].is_empty()
-  expect rows(App.new(pokes()), 36)[offset_row] == " offset -3 ▲ (2 to a column)"
+  expect rows(App.new(pokes(), window: 1), 36)[offset_row] == " offset -3 ▲ (2 to a column)"
 }
 
 test "zoomed in, the chart scrolls with the offset" {
-  var app = App.new(pokes())
+  var app = App.new(pokes(), window: 1)
   app.zoom_in(40)
   app.zoom_in(40)
   app.slide(17)
@@ -57,7 +57,7 @@ test "a column is marked as an opening just when the model finds one in it" (
   right: Fighter,
   gap: Gap,
 ) {
-  app = App.new(bout_of(left, right, gap))
+  app = App.new(bout_of(left, right, gap), window: 1)
   openings = List.filled_by(50, i => i - 25).filter(offset => {
     play_out(left, right, gap, offset) is :right_first(frame) and 0 <= frame < left.length()
   })
@@ -91,10 +91,10 @@ test "the legend explains each letter, and gives it a color of its own" {
 
 test "a hit on a waiting fighter has the letter of whoever lands, and outranks a miss" {
   bout = Bout { left: poke(60), right: dodge(), distance: 50 }
-  expect rows(App.new(bout), 22)[band_row] == "lllll-----llllll"
-  expect rows(App.new(bout), 6)[band_row] == "ll-ll"
-  expect rows(App.new(bout.swapped()), 25)[band_row] == "rrrrrr-----rrrrr"
-  expect rows(App.new(bout.swapped()), 7)[band_row] == "rrrrr"
+  expect rows(App.new(bout, window: 1), 22)[band_row] == "lllll-----llllll"
+  expect rows(App.new(bout, window: 1), 6)[band_row] == "ll-ll"
+  expect rows(App.new(bout.swapped(), window: 1), 25)[band_row] == "rrrrrr-----rrrrr"
+  expect rows(App.new(bout.swapped(), window: 1), 7)[band_row] == "rrrrr"
 }
 
 test "every column of the band has the model's letter, in the legend's color" (
@@ -102,7 +102,7 @@ test "every column of the band has the model's letter, in the legend's color" (
   right: Fighter,
   gap: Gap,
 ) {
-  app = App.new(bout_of(left, right, gap))
+  app = App.new(bout_of(left, right, gap), window: 1)
   var letters = Map<Int, Char>()
   for offset in -right.length()..=left.length() {
     letters[offset] = band_letter(left, right, gap, offset)
@@ -126,7 +126,7 @@ test "every column of the band has the model's letter, in the legend's color" (
 }
 
 test "the ruler shows the frames that can't be hit" {
-  chart = rows(App.new(Bout { left: poke(60), right: dodge(), distance: 50 }), 22)
+  chart = rows(App.new(Bout { left: poke(60), right: dodge(), distance: 50 }, window: 1), 22)
   expect chart[left_ruler_row] == "······░░░██░░░░·······"
   expect chart[right_ruler_row] == "······──────··········"
 }
@@ -137,7 +137,7 @@ test "every column of both rulers has the model's mark" (
   slide: Small,
   step: Small,
 ) {
-  var app = App.new(bout_of(left, right, 4))
+  var app = App.new(bout_of(left, right, 4), window: 1)
   app.slide(slide)
   app.move_cursor(step)
   for columns in widths {
@@ -164,7 +164,7 @@ test "each arrow and number is over its frame" (
   slide: Small,
   step: Small,
 ) {
-  var app = App.new(bout_of(left, right, 4))
+  var app = App.new(bout_of(left, right, 4), window: 1)
   app.slide(3 * slide)
   app.move_cursor(3 * step)
   for columns in widths {
@@ -185,8 +185,10 @@ test "each arrow and number is over its frame" (
 
 test "on 80 columns or more, both captions are whole wherever their arrows are" {
   columns = each(80, 81)
-  var app =
-    App.new(Bout { left: poke(20, repeats: each(3, 60, 240)), right: poke(60), distance: 50 })
+  var app = App.new(
+    Bout { left: poke(20, repeats: each(3, 60, 240)), right: poke(60), distance: 50 },
+    window: 1,
+  )
   app.slide(-app.offset)
   while app.offset < app.band.last() {
     app.slide(1)
@@ -204,7 +206,7 @@ test "on 80 columns or more, both captions are whole wherever their arrows are" 
 }
 
 test "zoomed in, going to an opening scrolls to its offset and not to the cursor" {
-  var app = App.new(pokes())
+  var app = App.new(pokes(), window: 1)
   for _ in 0..9 { app.zoom_in(12) }
   app.move_cursor(1)
   if each(true, false) { app.next_opening() } else { app.previous_opening() }
@@ -212,7 +214,7 @@ test "zoomed in, going to an opening scrolls to its offset and not to the cursor
 }
 
 test "each step of the zoom is one level, in or out" {
-  var app = App.new(Bout { left: poke(60, repeats: 60), right: poke(60), distance: 50 })
+  var app = App.new(Bout { left: poke(60, repeats: 60), right: poke(60), distance: 50 }, window: 1)
   levels = [(8, 1), (4, 1), (2, 1), (1, 1), (1, 2), (1, 3), (1, 4)]
   for (frames, columns) in levels {
     expect app.axis(80).zoom == Zoom { frames, columns }
@@ -230,7 +232,7 @@ test "at every zoom, each move that has room is named where it starts" (
   right: Fighter,
   slide: Small,
 ) {
-  var app = App.new(bout_of(left, right, 4))
+  var app = App.new(bout_of(left, right, 4), window: 1)
   app.slide(3 * slide)
   columns = 30
   for _ in 0..6 {
@@ -257,13 +259,15 @@ test "at every zoom, each move that has room is named where it starts" (
 }
 
 test "the cursor's column stands out on both rulers, and no other does" {
-  for column, cell in cells_of(drawn(App.new(pokes()), 40))[each(left_ruler_row, right_ruler_row)] {
+  for column, cell in cells_of(drawn(App.new(pokes(), window: 1), 40))[each(
+    left_ruler_row, right_ruler_row,
+  )] {
     expect (cell.style.background != :usual) == (column == 10)
   }
 }
 
 test "each fighter's ruler and moves are in their own color" {
-  cells = cells_of(drawn(App.new(pokes()), 40))
+  cells = cells_of(drawn(App.new(pokes(), window: 1), 40))
   expect cells[each(left_names_row, left_ruler_row)][12].style.color == :cyan
   expect cells[each(right_names_row, right_ruler_row)][8].style.color == :magenta
   expect style_in_legend('L').background == :cyan

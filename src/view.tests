@@ -12,7 +12,7 @@ import ./sitting {
   right, shift_right, shows, up,
 }
 
-fn poking(app: App = App.new(pokes()), columns: Int = 100) -> Sitting {
+fn poking(app: App = App.new(pokes(), window: 1), columns: Int = 100) -> Sitting {
   Sitting(bare_chart(app), (columns, 24))
 }
 
@@ -125,14 +125,14 @@ test "a cursor that a slide pushed goes back with it, unless there was a swap be
 }
 
 test "zoomed in, the chart scrolls to whatever moved last" {
-  start = App.new(Bout { left: poke(60, repeats: 9), right: poke(60), distance: 50 })
+  start = App.new(Bout { left: poke(60, repeats: 9), right: poke(60), distance: 50 }, window: 1)
   scrolled = "++++{shift_right.repeat(6)}"
   expect shows(poking(start).press(scrolled), "◀ offset -3")
   expect shows(poking(start).press("{scrolled}d"), "frame 60 (after first hit) ▶")
 }
 
 test "zoomed in, Enter scrolls to a first hit that's far from the offset" {
-  start = App.new(Bout { left: poke(60, repeats: 9), right: poke(60), distance: 50 })
+  start = App.new(Bout { left: poke(60, repeats: 9), right: poke(60), distance: 50 }, window: 1)
   expect shows(poking(start).press("++++DDDDDD"), "◀ frame 3: left lands")
   expect shows(poking(start).press("++++DDDDDD\r"), "▼ frame 3: left lands")
 }
@@ -165,7 +165,7 @@ test "choosing a fighter starts again at the first opening, and keeps the zoom" 
 }
 
 test "a zoom that suited a long sequence doesn't shrink a short one" {
-  var app = App.new(Bout { ..pokes(), left: poke(60, repeats: 200) })
+  var app = App.new(Bout { ..pokes(), left: poke(60, repeats: 200) }, window: 1)
   app.zoom_in(100)
   app.choose(pokes())
   expect poking(app).press("") == poking().press("")
@@ -292,7 +292,7 @@ test "the outcome is in the color of whoever lands, unless it's an opening or a 
     (dodging, 5, tui.Color.cyan),
     (dodging, 0, tui.Color.usual),
   ] {
-    var app = App.new(bout)
+    var app = App.new(bout, window: 1)
     app.slide(offset - app.offset)
     first_cell = cells_of(poking(app, 80).look())[21][0]
     expect first_cell.mark == 'O' and first_cell.style.color == color
