@@ -127,7 +127,7 @@ fn App.show_opening(edit self, offset: Int) {
 }
 
 // The fighters can't start closer than on the same spot.
-pub fn App.widen(edit self, length: Int) {
+pub fn App.change_distance(edit self, length: Int) {
   // The findings are for the new distance, with the same fighters at the same timing.
   claim @band.bout.distance == max((old @band).bout.distance + length, 0)
   claim @band.bout.left == (old @band).bout.left and @band.bout.right == (old @band).bout.right

@@ -14,10 +14,10 @@ pub table Press   | bytes: Str {
   far_later       | "D"
   next            | "n"
   previous        | "p"
-  wider           | "\x1b[A"
+  farther         | "\x1b[A"
   closer          | "\x1b[B"
-  far_wider       | "\x1b[5~"
-  far_closer      | "\x1b[6~"
+  much_farther    | "\x1b[5~"
+  much_closer     | "\x1b[6~"
   zoom_in         | "+"
   zoom_out        | "-"
   zoom_to_fit     | "0"
@@ -81,10 +81,10 @@ pub fn Chart.press(edit self, key: Press) {
       starts = @opening_starts()
       @go_to(starts.filter(start => start < @offset).max() else starts.max())
     }
-    :wider => @distance += 1
+    :farther => @distance += 1
     :closer => @distance -= min(@distance, 1)
-    :far_wider => @distance += 10
-    :far_closer => @distance -= min(@distance, 10)
+    :much_farther => @distance += 10
+    :much_closer => @distance -= min(@distance, 10)
     :zoom_in | :zoom_out | :zoom_to_fit => {}
     :swap => {
       parked = @parked.map(_ => @cursor() - @offset)

@@ -41,16 +41,16 @@ pub fn outcome(app: App) -> Text {
   finding: Text = match app.outcome() {
     :miss => "nobody lands."
     :trade(frame) => "a trade. Both land on frame {frame}."
-    :left_first(frame) => "left {first_hit(frame, bout.right, frame - app.offset)}"
+    :left_first(frame) => "left {first_hit_phrase(frame, bout.right, frame - app.offset)}"
     :right_first(frame) if app.verdict() is :opening =>
-      "an opening. Right {first_hit(frame, bout.left, frame)}"
-    :right_first(frame) => "right {first_hit(frame, bout.left, frame)}"
+      "an opening. Right {first_hit_phrase(frame, bout.left, frame)}"
+    :right_first(frame) => "right {first_hit_phrase(frame, bout.left, frame)}"
   }
 
   "Offset {signed(app.offset)}: {finding}"
 }
 
-fn first_hit(frame: Int, target: Sequence, target_frame: Int) -> Text {
+fn first_hit_phrase(frame: Int, target: Sequence, target_frame: Int) -> Text {
   timing = match target.move_on(target_frame) {
     some(move) => "during {move.name}"
     none if target_frame < 0 => "before {target.name} starts"
@@ -90,8 +90,8 @@ pub fn openings(band: Band, window: Window) -> Text {
   found = band.wide_openings(window)
   trades = band.stretches(:trade)
   var text = "{counts(band, window)} at this distance."
-  if not found.is_empty() { text.add(" Open: {list(found)}.") }
-  if not trades.is_empty() { text.add(" Trade: {list(trades)}.") }
+  if not found.is_empty() { text.add(" Open: {offset_list(found)}.") }
+  if not trades.is_empty() { text.add(" Trade: {offset_list(trades)}.") }
   text
 }
 
@@ -116,7 +116,7 @@ pub fn counts(band: Band, window: Window) -> Text {
   if trade_count == 0 { text } else { "{text}, {trade_count.with_noun("trade")}" }
 }
 
-fn list(stretches: [Stretch]) -> Text {
+fn offset_list(stretches: [Stretch]) -> Text {
   stretches
     .map(s => if s.first == s.last {
       signed(s.first)
@@ -132,7 +132,7 @@ pub fn span(distances: Span) -> Text {
   if nearest == farthest { "{nearest}" } else { "{nearest} to {farthest}" }
 }
 
-fn spans(found: [Span]) -> Text { found.map(distances => span(distances)).join(", ") }
+fn distance_list(found: [Span]) -> Text { found.map(distances => span(distances)).join(", ") }
 
 fn open_distances(map: DistanceMap) -> Text {
   claim result.starts_with("No opening at any distance.") != is_ever_open(map.bout)
@@ -142,10 +142,10 @@ fn open_distances(map: DistanceMap) -> Text {
   var text: Text = if open.is_empty() {
     "No opening at any distance."
   } else {
-    "Open at {spans(open)}."
+    "Open at {distance_list(open)}."
   }
 
-  if not trades.is_empty() { text.add(" Only trades at {spans(trades)}.") }
+  if not trades.is_empty() { text.add(" Only trades at {distance_list(trades)}.") }
   text
 }
 
@@ -154,14 +154,14 @@ pub fn worst_distances(map: DistanceMap) -> Text {
   claim result.starts_with("Open at") == is_ever_open(map.bout)
 
   open = map.distances(:open)
-  if not open.is_empty() { return "Open at {spans(open)}" }
+  if not open.is_empty() { return "Open at {distance_list(open)}" }
   trades = map.distances(:only_trades)
-  if trades.is_empty() { "No opening" } else { "Only trades at {spans(trades)}" }
+  if trades.is_empty() { "No opening" } else { "Only trades at {distance_list(trades)}" }
 }
 
 fn widest_opening(map: DistanceMap) -> Text? {
   widest = try map.widest_opening()
   frames = widest.offsets.width().with_noun("frame")
   distance = map.rows[widest.row].distances.nearest
-  "Widest opening: {frames}, {list([widest.offsets])}, at distance {distance}."
+  "Widest opening: {frames}, {offset_list([widest.offsets])}, at distance {distance}."
 }

@@ -45,13 +45,13 @@ pub fn Scene.new(bout: Bout, offset: Int, frame: Int) -> Scene {
 pub fn Scene.at_cursor(app: App) -> Scene { Scene.new(app.bout(), app.offset, app.cursor()) }
 
 // All the room that a sequence takes, so that the picture keeps its scale from frame to frame.
-fn reach(sequence: Sequence) -> Rect {
-  var room = pose_reach(sequence.before).union(pose_reach(sequence.after))
-  for phase in sequence.phases { room = room.union(pose_reach(phase.pose)) }
+fn bounds(sequence: Sequence) -> Rect {
+  var room = pose_bounds(sequence.before).union(pose_bounds(sequence.after))
+  for phase in sequence.phases { room = room.union(pose_bounds(phase.pose)) }
   room
 }
 
-fn pose_reach(pose: Pose) -> Rect {
+fn pose_bounds(pose: Pose) -> Rect {
   var room = feet(pose)
   for area in pose.vulnerable { room = room.union(area) }
   for area in pose.strikes { room = room.union(area) }
@@ -111,7 +111,7 @@ fn Camera.fill_both(self, edit canvas: Frame, left: [Rect], right: [Rect], mark:
 
 pub fn draw(edit canvas: Frame, bout: Bout, scene: Scene) {
   if canvas.rows < 2 or canvas.columns < 1 { return }
-  room = reach(bout.left).union(reach(bout.right).mirrored(bout.distance))
+  room = bounds(bout.left).union(bounds(bout.right).mirrored(bout.distance))
   camera = Camera { room, columns: canvas.columns, rows: canvas.rows - 1 }
 
   camera.fill_both(edit canvas, scene.left.vulnerable, scene.right.vulnerable, vulnerable_mark)

@@ -149,10 +149,10 @@ fn Screen.handle_chart_keys(edit self, columns: Int) {
   if ui.is_pressed(:char('D')) { @app.slide(long_step) }
   if ui.is_pressed(:char('n')) { @app.next_opening() }
   if ui.is_pressed(:char('p')) { @app.previous_opening() }
-  if ui.is_pressed(:up) { @app.widen(1) }
-  if ui.is_pressed(:down) { @app.widen(-1) }
-  if ui.is_pressed(:page_up) { @app.widen(long_step) }
-  if ui.is_pressed(:page_down) { @app.widen(-long_step) }
+  if ui.is_pressed(:up) { @app.change_distance(1) }
+  if ui.is_pressed(:down) { @app.change_distance(-1) }
+  if ui.is_pressed(:page_up) { @app.change_distance(long_step) }
+  if ui.is_pressed(:page_down) { @app.change_distance(-long_step) }
   if ui.is_pressed(:char('+')) or ui.is_pressed(:char('=')) { @app.zoom_in(columns) }
   if ui.is_pressed(:char('-')) { @app.zoom_out(columns) }
   if ui.is_pressed(:char('0')) { @app.zoom_to_fit() }
