@@ -12,11 +12,24 @@ pub const interrupted_code: u8 = 130
 const chunk_bytes = 4096
 const arrived = tasks.Notify.new()
 
+// Runs `view`, which has to use the standard input that it's given, and returns its result.
+//
+// `watch` reads for as long as there's input, so it's raced with the view, which cancels it by
+// ending. If `watch` ends first, the input has ended. The view's next read is then canceled, so it
+// ends as interrupted, and keys that are still in the backlog are dropped.
+pub fn run_beside<T>(view: concurrent fn(Relay) -> T) -> T {
+  // Only the first side of a race can start a thread.
+  tasks.race(watch, () => view(Relay {})).1
+}
+
 // What has been typed, and the view hasn't read yet. It has no limit, since a Ctrl-C could be
 // behind any number of other keys.
-pub locked port Typed = Backlog { add, next }
+locked port Typed = Backlog { add, next }
 
-pub data Backlog { bytes: Deque<u8> = Deque() }
+// A `with` in `run_beside` wouldn't reach the caller's closure, where the view reads.
+default Typed = Backlog {}
+
+data Backlog { bytes: Deque<u8> = Deque() }
 
 fn Backlog.add(edit self, bytes: [u8]) {
   for byte in bytes { @bytes.push_back(byte) }
@@ -52,7 +65,7 @@ pub Relay is Stdin {
 
 // Fills the backlog until the input ends or this is canceled. If the view is still running a
 // moment after Ctrl-C, this ends the program, and the runtime puts the terminal back.
-pub fn watch() {
+fn watch() {
   // Core 0 is the view's.
   cores.each(2, core => if core == 1 { read_keys() })
 }

@@ -1,10 +1,10 @@
 import system { FakeStdin }
 
-with Stdin = FakeStdin { input: [], stays_open: true }, Typed = Backlog {}
+with Stdin = FakeStdin { input: [], stays_open: true }
 
 // Returns what a view reads in a minute, if it's busy for `pause` before each read.
 fn read_by_view(pause: Duration, max_bytes: Int = 100) -> List<u8> {
-  (_, seen) = tasks.race(watch, () => tasks.limit_waits(1m, () => with Stdin = Relay {} {
+  run_beside(keys => tasks.limit_waits(1m, () => with Stdin = keys {
     var bytes = List<u8>(), buffer = List.filled(max_bytes, u8(0))
     while tasks.sleep(pause) is :woke and Stdin.read_into(edit buffer) is :ok(size) {
       bytes.extend(buffer[..size])
@@ -12,8 +12,6 @@ fn read_by_view(pause: Duration, max_bytes: Int = 100) -> List<u8> {
 
     bytes
   }))
-
-  seen
 }
 
 type Bursts = List<(u8, u8)> where it.size <= 10
@@ -34,6 +32,12 @@ test "keys that are typed while the view is busy all reach it, in order" (
   }
 
   expect read_by_view(Duration.from_ms(pause_ms), max_bytes) == typed.bytes
+}
+
+test "once the input has ended, the view's next read is canceled" {
+  run_as_written()
+  Stdin.stays_open = false
+  expect run_beside(keys => with Stdin = keys { Stdin.read(100) }) is :canceled
 }
 
 // Returns the codes that the program quits with, while the view is too busy to read anything.

@@ -38,10 +38,7 @@ const time_to_stop = 5s
 // Takes over the terminal, runs the view until it ends, and then puts the terminal back.
 fn run_on_screen(state: Screen) -> ui.Ending {
   (ending, received) = terminal.full_screen(time_to_stop, screen => {
-    with keyboard.Typed = keyboard.Backlog {} {
-      // Only the first side of a race can start a thread.
-      tasks.race(keyboard.watch, () => run_view(state, screen)).1
-    }
+    keyboard.run_beside(keys => with Stdin = keys { run_view(state, screen) })
   })
 
   // If a signal stopped the program, it exits by that signal once main has returned.
@@ -50,15 +47,13 @@ fn run_on_screen(state: Screen) -> ui.Ending {
 }
 
 fn run_view(take state: Screen, screen: terminal.Screen) -> ui.Ending {
-  with Stdin = keyboard.Relay {} {
-    with ScreenIo = screen.io() {
-      // No key needs Alt, so Esc and a key that arrive together are two keys.
-      ui.run(
-        edit state,
-        ui.Options { uses_alt: false },
-        (edit draft, edit provider) => with ui.View = edit provider { view.show(edit draft) },
-      )
-    }
+  with ScreenIo = screen.io() {
+    // No key needs Alt, so Esc and a key that arrive together are two keys.
+    ui.run(
+      edit state,
+      ui.Options { uses_alt: false },
+      (edit draft, edit provider) => with ui.View = edit provider { view.show(edit draft) },
+    )
   }
 }
 
