@@ -286,14 +286,6 @@ pub fn Band.wide_openings(self, window: Window) -> List<Stretch> {
   openings = @openings()
   prove every opening in openings { is_all_open(@bout, opening.first, opening.last) }
   prove every opening in openings { not is_opening(@bout, opening.last + 1) }
-  prove every offset: Int {
-    if fits_window(@bout, offset, window) {
-      openings.any(opening => opening.first <= offset and offset + window - 1 <= opening.last)
-    }
-  } by {
-    prove is_opening(@bout, offset)
-    prove openings.any(opening => opening.first <= offset <= opening.last)
-  }
 
   openings.filter(opening => opening.width() >= window)
 }

@@ -113,6 +113,7 @@ pub fn DistanceMap.new(bout: Bout) -> DistanceMap {
   profiles = List.filled_by(count, i => Profile.new(bout, i - bout.right.length))
   var rows = List<Row>(), nearest = 0, zones = profiles.map(profile => profile.zone_at(0))
   loop {
+    // The rows so far are right, and the next one begins where they end.
     invariant are_in_order(rows) and every row in rows { is_row(row, bout) }
     invariant nearest
       == if rows.is_empty() { 0 } else { rows[rows.size - 1].distances.farthest + 1 }
@@ -206,7 +207,6 @@ proof fn each_row_is_a_longest_run(map: DistanceMap, distance: Int) {
   claim is_longest_run(map.rows[map.row_at(distance)].distances, map.bout, distance)
 
   at = map.row_at(distance)
-  prove is_row(map.rows[at], map.bout)
   prove if at > 0 { is_row(map.rows[at - 1], map.bout) }
 }
 
@@ -222,6 +222,7 @@ pub proof fn swapping_keeps_the_rows(map: DistanceMap, swapped: DistanceMap, dis
     is_same_band(map.bout.at(distance), map.bout.at(other))
       == is_same_band(swapped.bout.at(distance), swapped.bout.at(other))
   } by {
+    // The lemma gives one direction, and swapping back gives the other.
     swapping_keeps_bands_alike(map.bout, distance, other)
     swapping_keeps_bands_alike(swapped.bout, distance, other)
   }
