@@ -15,14 +15,15 @@
 Bouts:
 - Before and after a sequence, a fighter can be hit in their stance. A stance with no vulnerable area acts as a guard.
 - Rectangles that only touch don't overlap.
-- There's no hit stun, blocking stun or pushback, and fighters pass through each other without turning. Both sequences play on after the first hit, and the cursor says "after first hit".
+- There's no hit stun, blocking stun or pushback, and a fighter who passes the other doesn't turn. Both sequences play on after the first hit, and the cursor says "after first hit".
 - Frames are counted from 0 at the left sequence's start. A move's own frames are counted from 1, as in "jab 6/12".
 
 The chart:
 - By default the file's first sequence faces its second, or itself if it's the only one. The distance can't go below 0.
 - The band and the slider run from the offset at which the reply ends as the left sequence starts, to the one at which it starts as that sequence ends.
 - In a count, neighboring offsets are one opening or one trade. No key goes to a trade.
-- The chart starts at the first opening that isn't tight, or at offset 0 if there's none, and does so again when a fighter is chosen or a row of the map is charted. `n` and `p` go around, and do nothing if there's no such opening.
+- With no opening, the chart starts at offset 0. It starts afresh when a fighter is chosen or a row of the map is charted.
+- `n` and `p` go around, and do nothing unless there's an opening that isn't tight.
 - Where frames share a column of a ruler, it shows the first of these that it holds: a strike, a vulnerable frame, one that can't be hit, and then the stance.
 - A swap negates the offset, and keeps the same poses under a cursor that was moved.
 - The cursor stays within the bout. One that a slide has pushed goes back to its frame when there's room again, unless it was moved or the fighters were swapped in between.
@@ -34,7 +35,7 @@ The picture and the lists beside it:
 - Both lists widen for the longest line that either fighter has on any frame, until the picture is down to a fifth of the screen, and longer lines wrap. So the picture's width can change with the fighters or the distance, but never with the cursor or the offset.
 
 The map:
-- A row is a longest run of neighboring distances whose bands have the same letter at every offset. The rows cover every distance from 0 up, with the farthest at the top.
+- A row is a longest run of neighboring distances whose bands have the same letter at every offset. The farthest is at the top.
 - Offsets share columns only if there isn't room for a column each, and then as in the chart. Sharing never merges rows, and the chart's zoom doesn't apply.
 - The row that holds the chart's distance is selected at first, and again whenever the fighters change. It's marked even without color, and the rows scroll to keep it in sight.
 - The arrows and the page keys stop at the ends, while `n` and `p` go around. With no opening, `n`, `p` and `w` do nothing, and the chart's other keys never do anything.

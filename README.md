@@ -1,19 +1,62 @@
 # Sparring Frame Ruler
 
-A full-screen terminal chart of two martial arts move sequences. For every relative timing, it shows who lands first and where an opening remains.
+This is a terminal program for the designers of a martial arts game, who need to know whether a sequence of moves can ever be interrupted. You write your moves in a text file, frame by frame, with rectangles for where a fighter strikes and where they can be hit. The program plays one sequence against a reply at every relative timing, and shows who lands first and where an opening remains.
+
+## A first look
+Use a terminal of 80 by 24 or more. Build the program, and start it on the sample:
+
+    stet build
+    tmp/main examples/staff.moves
+
+**Find the opening.** The chart sets flowing-staff, on the left, against a jab from 150 centimeters away. It starts at the first opening, and the lower half of the screen has these lines:
 
 ```
-          frame 25: right lands ▼
-      |0        |10       |20       |30       |40
-      [thrust      [sweep     [overhead[withd…
-······░░░░░░████░░░░░█████░░░░░░░██████░░░░░░░······
-                          ░░░░░██░░░░░
-                          [jab
--LLLLLLLLLLLLLLLTLLLLLLLLLRRRRTLLLLLLLL--------
-                          ▲ offset +20
+                      frame 25: right lands ▼
+         |-10      |0        |10       |20       |30       |40       |50
+                   [thrust      [sweep     [overhead[withd…
+···················░░░░░░████░░░░░█████░░░░░░░██████░░░░░░░·····················
+                                       ░░░░░██░░░░░
+                                       [jab
+       -------LLLLLLLLLLLLLLLTLLLLLLLLLRRRRTLLLLLLLL--------
+                                       ▲ offset +20
+R opening  T trade  L left interrupts  rl hits a waiting fighter  - no hit
+Offset +20: an opening. Right lands first on frame 25, during overhead.
+1 opening, 2 trades at this distance. Open: +20 to +23. Trade: +10, +24.
 ```
 
-The top ruler is the left fighter's sequence, and the one below is the right fighter's reply. `█` frames strike, and `░` frames are vulnerable. The *offset* is the frame on which the reply starts, and the colored band has the outcome of each one. Both fighters' rectangles on the cursor's frame are drawn above the rulers.
+The top ruler is the left fighter's sequence, and the one below is the right fighter's reply. `█` frames strike, and `░` frames are vulnerable. The *offset* is the frame on which the reply starts, and the band of letters has the outcome of each one. Its four `R`s say that a jab that starts on frames 20 to 23 interrupts the staff.
+
+**Close it.** The sample also has sealed-staff, which adds a twirl before the overhead. Press `1`, `↓` twice and Enter to put it on the left. The jab can now only trade:
+
+```
+No opening, 3 trades at this distance. Trade: +10, +20, +29.
+```
+
+**See where it's still open.** That answer is for a distance of 150. Press `m` for a map of every distance, in which each row has the band that its distances share. These are some of its lines:
+
+```
+▶ 150 to 159 -------LLLLLLLLLLLLLLLTLLLLLLLLLTLLLLLLLLTLLLLLLLL--------
+  125 to 149 -------LLLLLTTLLLLLLLLTLLLLLLLLLTLLLLLLLLTLLLLLLLL--------
+  120 to 124 rrrrrrrLLLLLTTLLLLLLLLTLLLLLLLLLTLLLLLLLLTLLLLLLLL--------
+   81 to 119 rrrrrrrRRRRRRTLLLLLLLLTLLLLLLLLLTLLLLLLLLTLLLLLLLLRRrrrrrr
+
+Open at 11 to 119. Only trades at 120 to 179.
+Widest opening: 8 frames, +32 to +39, at distance 36.
+No opening, 3 trades at this distance. Trade: +10, +20, +29.
+```
+
+So a jab can still interrupt sealed-staff from 11 to 119 centimeters. Press `q` to quit.
+
+## Two limits
+- **Fighters pass through each other, so standing close can look safe.** The sample's first chart reads "No opening" at a distance of 10, because the fighters overlap and the jab strikes behind the other one. If your game keeps bodies apart, don't trust the findings where the fighters would have collided.
+- **A file that's cut short may still be a valid file,** since the format has no end mark. Cut the sample just after its first `play thrust sweep`, and flowing-staff is charted with 24 frames in place of 40, with no warning. The top line of the screen gives each sequence's length, so you can check it.
+
+## The chart
+With no file, the program shows the sample. Options choose the sequences and the distance:
+
+    tmp/main examples/staff.moves --left sealed-staff --right front-kick --distance 120
+
+Both fighters' rectangles on the cursor's frame are drawn above the rulers. Only the first hit decides an offset's letter. Where offsets share a column, it shows whichever of their letters comes first in this table.
 
 | In the band | The first hit |
 |-|-|
@@ -22,13 +65,6 @@ The top ruler is the left fighter's sequence, and the one below is the right fig
 | `L` | The left fighter lands first, during the reply |
 | `r` `l` | The right or left fighter lands first, while the other waits in their stance |
 | `-` | Nobody lands |
-
-## Running it
-Build it with `stet build`, and use a terminal of 80 by 24 or more.
-
-    tmp/main                       # shows the sample
-    tmp/main examples/staff.moves --left sealed-staff --right front-kick --distance 120
-    tmp/main --window 3            # passes over openings of one or two frames
 
 | Keys | |
 |-|-|
@@ -48,29 +84,14 @@ A line of findings that's too long for the screen ends in `… f: more`. `f` ope
 In a `1` or `2` list, while the selected name is cut in its row, it's shown whole below the list. That holds for names up to 150 columns wide.
 
 ## Tight openings
-A player can't reliably time a reply to one or two frames. With `--window FRAMES`, from 1 to 65535, an opening that has fewer offsets than that is *tight*. The window is 1 if it's left out, so that none is.
+A player can't reliably time a reply to one or two frames. With `--window FRAMES`, from 1 to 65535, an opening that has fewer offsets than that is *tight*. So `--window 3` passes over openings of one or two frames, for the whole run. The window is 1 if it's left out, so that none is tight.
 
 Tight openings are left out of the count and the `Open:` list, in the `f` box too, and out of the counts in a `1` or `2` list opened from the chart. The chart passes over them in choosing where to start, and so do its `n` and `p`. If all of a bout's openings are tight, the chart starts at offset 0, and the count reads "Only tight openings", since "No opening" always means that no timing has one.
 
 The band still shows a tight opening as `R`, and you can slide to it and read its outcome. Trades are counted at any width. In the map, the window changes only the line about the selected row.
 
 ## The map
-The chart answers for one distance. To see whether a sequence can *ever* be interrupted, press `m`. Each row has the band that its distances share. This is part of sealed-staff against front-kick:
-
-```
-    distance offset
-             |-20      |-10      |0        |10       |20       |30       |40
-  175 to 184 -------LLLLLLLLLTTTLLLLLLLLLLLLLLLLLLLLLTRRRRRTLLLLLLLLLLL--------
-▶ 160 to 174 -------LLLLLLLLLTTTLLLLLLLLLLLLLLLLLLLLLLLLLLLLLLLLLLLLLLL--------
-  155 to 159 rrrrrrrrrrrrLLLLTTTLLLLLLLLLLLLLLLLLLLLLLLLLLLLLLLLLLLLLLL--------
-   61 to 154 rrrrrrrrrrrrRRRRRRTLLLLLLLLLLLLLLLLLLLLLLLLLLLLLLLLLLLLLLLrrrrrrrr
-
-Open at 46 to 154, 175 to 209. Only trades at 155 to 174, 210 to 214.
-Widest opening: 8 frames, -10 to -3, at distance 46.
-No opening, 1 trade at this distance. Trade: -4 to -2.
-```
-
-The last line is about the selected row.
+The chart answers for one distance, and the map shows whether a sequence can *ever* be interrupted. Its findings give the distances with an opening, then those with a trade but no opening, and then the widest opening. Their last line is about the selected row.
 
 | Keys | |
 |-|-|
@@ -110,51 +131,25 @@ Names are single words, and are defined above their uses. `#` starts a comment, 
 A sequence can have several `play` lines, but one is refused if a blank line lies between it and that sequence's previous `play` line. That catches a `sequence` line that was commented out without its moves. It has a limit: with no blank line, the moves still join the sequence above. A blank line has only white space, so a comment isn't one. Blank lines are allowed everywhere else.
 
 ## What's proved
-These hold for any moves, at any distance and offset. They're about the answers that the program works out. Getting the file, the options and the keys to that code, and its answers onto the screen, is only tested. So is every word and number on the screen, apart from the phrases quoted here.
+The compiler proves these for any moves, at any distance and offset. They're about the answers that the program works out, and not about how it draws them.
 
-Hits:
-- Moves are laid end to end as they're given. Each `frames` block keeps its length and its rectangles, moved forward by all the steps so far, and the fighter waits in the stance before and after.
-- A fighter lands on a frame exactly when one of their striking areas shares some area with one of the other's vulnerable areas on that frame.
-- The earliest such frame decides the outcome. It's a trade if both land on it, and a miss only if nobody ever lands.
-- Swapping the fighters mirrors the outcome.
+- **Moves** are laid end to end as they're given, each moved forward by the steps so far, with the stance before and after.
+- **A hit** happens exactly when a striking area overlaps one of the other fighter's vulnerable areas on the same frame. The earliest one decides the outcome, and it's a trade if both land on that frame.
+- **The band** has the true outcome of each offset, and no opening or trade lies beyond its ends. Offsets that share a column never hide an opening.
+- **The openings** are just the offsets at which the reply lands first and alone during the left sequence. A window leaves out just the tight ones. If there are others, a new chart starts at the first of them, and going to the next or previous skips none.
+- **The phrases** "an opening", "No opening", "Only tight openings" and "No opening at any distance" are chosen exactly when they're true, for the outcome, the counts and the first line of the map's findings.
+- **The map** covers every distance from 0 up, and has exactly the chart's band at each. Its open distances, those with only trades and its widest opening are right.
+- **A swap** mirrors the outcome. In the map, it mirrors each row's band and keeps its distances.
+- **The fighters and the distance** are those that the options name. After a change, the band is for the new ones, and each row of a `1` or `2` list is worked out for its own sequence.
+- **A file** is never charted once a mistake has been found in it.
 
-Openings:
-- Each offset in the band has its true outcome, whatever the window, and no opening or trade lies beyond the band's ends.
-- The openings hold every offset at which the reply lands first and alone during the left sequence, and no others. They're in order, and neighboring offsets are one opening.
-- A window leaves out just the tight openings, and keeps the rest whole and in order. A window of 1 leaves out none.
-- A count reads "No opening" exactly when there's none, not even a tight one. It reads "Only tight openings" exactly when there are some and all are tight.
-- The chosen offset is called "an opening" exactly when it is one.
-
-The chart:
-- Once a mistake has been found in a file, nothing is charted. Finding the mistakes is only tested.
-- The chart starts with the sequences and the distance that `--left`, `--right` and `--distance` name, if they're given.
-- After a swap, or a change of fighter or distance, the band is for the new fighters and distance, and the window is the same.
-- If there's an opening that isn't tight, a new chart starts at the first one. Going to the next or previous lands in such an opening and skips none, even when it goes around. That it lands at the opening's start is only tested, as is what happens when there's none.
-- Offsets that share a column get the first outcome that any of them has, in the order of the table of letters above. So sharing never hides an opening, or passes off a hit as a miss.
-- Zoomed out to the whole chart, on four columns or more, every offset in the band has a column.
-- A ruler classes each frame by its rectangles as striking, vulnerable or unable to be hit. Frames that share a column count as striking exactly when one of them is.
-- The picture is made from both fighters' rectangles for its frame, and its hits cover just the area where a strike lies on the other's vulnerable area.
-- Each row of a `1` or `2` list is worked out with its own sequence on that side, against the same opponent. In a list opened from the map, a row reads "Open at" exactly when some distance has an opening. Choosing between its other two wordings is only tested.
-
-The map, where tight openings count like any other:
-- The rows cover every distance from 0 up, in order and with no overlap. At each of its distances, a row has exactly the chart's band, and neighboring rows have different bands.
-- The open distances are just those with an opening, and those with only trades are just those with a trade and no opening. Each list is in order, with neighbors joined. The findings begin "No opening at any distance" exactly when that's true.
-- The widest opening is real, no distance has a wider one, and ties go to the nearest distance and then the earliest offset.
-- Swapping the fighters keeps each row's distances, and mirrors its band.
-- A new map selects the row that holds the chart's distance. Going to the next or previous row with an opening reaches one if there's any, and skips none, even when it goes around.
-- Charting a row uses the map's fighters and one of that row's distances.
-- If there's room for any row, the selected one is in sight. Given four columns or more for the band, every offset has a column.
-
-The proofs cover calls that return. Arithmetic is checked for overflow at run time, as is the rule that a rectangle has some area.
+The proofs cover calls that return. Arithmetic is checked for overflow at run time, as is the rule that a rectangle has some area. `stet prove --list-claims` lists every claim, including smaller ones about the rulers, the picture and the map's keys.
 
 ## What's only tested
-Slow models in src/model.tests, src/chart_model.tests and src/map_model.tests check most of what the proofs leave out, on generated fighters:
-- **Reading a file.** Written files give every frame the model's pose and move, and a bad line put anywhere is refused with its number. So is a `play` line that a blank line parts from the one above, and no other blank line or comment changes anything.
-- **Drawing.** The band's letters, the rulers' marks, the names of moves and every cell of the picture are compared at several sizes.
-- **Keys and words.** After each of the chart's keys, the outcome, the lists of openings and trades, the cursor and both fighters' lists are the model's. So are the counts in the `1` and `2` lists. These are compared with and without a window, as are the map's findings.
-- **The map.** Its labels and letters are compared at several widths. After each of its keys, the selected row and the findings are the model's, and so is the chart that Enter or `m` returns to. So are the distances in its `1` and `2` lists.
-- **What doesn't fit.** On screens of 30 to 90 columns, each line of findings is whole or ends in `… f: more`, and scrolling the `f` box gives all of the model's words.
+Reading a file and finding its mistakes are only tested. So are getting the options and the keys to the proved code, and getting its answers onto the screen, with every other word and number, the picture, the dialogs and Ctrl-C.
 
-Other generated tests check that the lists beside the picture keep their rectangles whole while the picture stays in place, that a selected name of any width up to 150 can be read, and that keys typed at a busy program all arrive in order.
+- Slow models in src/model.tests, src/chart_model.tests and src/map_model.tests play out generated fighters frame by frame. What's read from a file, what's drawn and what the screen says after each key are compared with them.
+- Other tests cover the options, exit codes, messages, colors, and what happens when something doesn't fit the screen.
+- Scripts in test/ type into the built program. They follow the example above, chart one-minute sequences and the largest numbers that a file can hold, and press Ctrl-C during long calculations.
 
-Examples cover the options, exit codes, messages for mistakes, colors, help, the zoom's steps, scrolling, and how the parts are put together on the screen. Scripts in test/ have the built program chart and map the sample, one-minute sequences in small and large numbers, the largest numbers that a file can hold, and the largest window. Another reads `--help`, and another presses Ctrl-C while a band, a map, a list or the picture is being worked out. slow/interrupt.stet does that after a swap too. It takes minutes, so the gate leaves it out, and its first lines say how to run it.
+`stet prove` checks the proofs, and `stet test --scripts` runs all of these tests. It leaves out slow/interrupt.stet, which takes minutes, and whose first lines say how to run it.
